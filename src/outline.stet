@@ -1,0 +1,205 @@
+// Splits a Markdown note into headings, list items and paragraphs, and finds what each is under.
+
+// A heading, a list item or a paragraph. Its text has a "\n" wherever the note has a line break,
+// and `parent` is the position of the heading or list item that it's directly under.
+pub data Block { line: Int, text: Text, parent: Size? }
+
+pub data Outline {
+  blocks: List<Block> = [],
+  unclosed_line: Int? = none,  // where code or a comment begins that runs to the note's end
+}
+
+// A heading with its level, or a list item with its indentation.
+type Ancestor { depth: Int, block: Size }
+
+// A stretch of lines that holds no cards, with the line that opened it.
+type Verbatim { line: Int, kind: VerbatimKind }
+type VerbatimKind = code(fence: Text) | comment
+
+// What the last block is, if the next line may continue it.
+type OpenBlock = paragraph | item
+
+type Reader {
+  blocks: List<Block> = [],
+  headings: List<Ancestor> = [],
+  items: List<Ancestor> = [],
+  open: OpenBlock? = none,
+  verbatim: Verbatim? = none,
+  quote_depth: Int = 0,
+  in_math: Bool = false,  // between two $$, where a line that begins with "+ " isn't a list item
+}
+
+// A line without its indentation and its quote markers.
+type Line { number: Int, indent: Int, quote_depth: Int, text: Str }
+
+const tab_width = 4
+const max_heading_level = 6
+const digits = ascii_set("0123456789")
+
+pub fn parse(note: Str) -> Outline {
+  lines = note.trim_prefix("\u{feff}").lines()
+  var reader = Reader {}
+  for index in front_matter_size(lines)..lines.size {
+    reader.add(split_margin(index + 1, lines[index]))
+  }
+
+  Outline { blocks: reader.blocks, unclosed_line: reader.verbatim?.line }
+}
+
+// Returns how many lines the YAML at the top takes. A rule with a blank line below isn't YAML.
+fn front_matter_size(lines: [Str]) -> Size {
+  ["---", second, ..] = lines else return 0
+  if second.is_blank() { return 0 }
+  end = lines[1..].find_where(line => line.trim_end() is "---" | "...") else return 0
+  end + 2
+}
+
+fn split_margin(number: Int, line: Str) -> Line {
+  var indent = 0, quote_depth = 0, at = 0
+  while at < line.size {
+    match line[at] {
+      ' ' => indent += 1
+      '\t' => indent += tab_width - indent % tab_width
+      '>' => {
+        quote_depth += 1
+        if line.get(at + 1) == ' ' { at += 1 }
+      }
+      else => break
+    }
+
+    at += 1
+  }
+
+  Line { number, indent, quote_depth, text: line[at..].trim_end() }
+}
+
+fn Reader.add(edit self, line: Line) {
+  if @verbatim is some(verbatim) {
+    if verbatim.kind.is_closed_by(line.text) { @verbatim = none }
+    return
+  }
+
+  continues_math = @in_math and @open is not none and not line.text.is_empty()
+  @in_math = if continues_math { not line.text.contains("$$") } else { opens_math(line.text) }
+  if continues_math { return @add_prose(line) }
+
+  if line.quote_depth > @quote_depth { @open = none }
+  @quote_depth = line.quote_depth
+
+  if @open == :paragraph and underline_level(line.text) is some(level) {
+    title = @blocks.pop() else panic("an open paragraph is the last block")
+    @add_heading(title.line, level, title.text)
+  } else if line.text.is_empty() or is_divider(line.text) {
+    @open = none
+  } else if heading(line.text) is some((level, title)) {
+    @add_heading(line.number, level, title)
+  } else if item_text(line.text, in_paragraph: @open == :paragraph) is some(text) {
+    @add_item(line, text)
+  } else if verbatim_opened_by(line.text) is some(kind) {
+    @verbatim = Verbatim { line: line.number, kind }
+    @open = none
+  } else {
+    @add_prose(line)
+  }
+}
+
+fn Reader.add_heading(edit self, line: Int, level: Int, title: Str) {
+  @items.clear()
+  close_from(edit @headings, level)
+  block = @add_block(line, title)
+  @headings.push(Ancestor { depth: level, block })
+  @open = none
+}
+
+fn Reader.add_item(edit self, line: Line, text: Str) {
+  close_from(edit @items, line.indent)
+  @verbatim = verbatim_opened_by(text).map(kind => Verbatim { line: line.number, kind })
+  block = @add_block(line.number, if @verbatim is none { text } else { "" })
+  @items.push(Ancestor { depth: line.indent, block })
+  @open = if @verbatim is none { :item } else { none }
+}
+
+fn Reader.add_prose(edit self, line: Line) {
+  is_table_row = not @in_math and line.text.starts_with("|") and line.text.ends_with("|")
+  if @open is not none and not is_table_row {
+    @blocks[@blocks.size - 1].text.add("\n{line.text}")
+    return
+  }
+
+  close_from(edit @items, line.indent)
+  _ = @add_block(line.number, line.text)
+  @open = if is_table_row { none } else { :paragraph }
+}
+
+fn Reader.add_block(edit self, line: Int, text: Str) -> Size {
+  parent = @items.last()?.block else @headings.last()?.block
+  @blocks.push(Block { line, text, parent })
+  @blocks.size - 1
+}
+
+fn close_from(edit ancestors: List<Ancestor>, depth: Int) {
+  while ancestors.last() is some(last) and last.depth >= depth { _ = ancestors.pop() }
+}
+
+fn heading(text: Str) -> (Int, Str)? {
+  level = text.skip(0, "#")
+  if not (1 <= level <= max_heading_level) { return none }
+  title = try after_marker(text, level)
+
+  // Closing hashes are dropped, but not the one in "C#".
+  bare = title.trim_end_chars("#")
+  (level, if bare.is_empty() or bare.ends_with(" ") { bare.trim_end() } else { title })
+}
+
+fn underline_level(text: Str) -> Int? {
+  if text.size < 2 { return none }
+  if text.skip(0, "=") == text.size { 1 } else if text.skip(0, "-") == text.size { 2 } else { none }
+}
+
+// A horizontal rule, or the row of colons that ends one of Pandoc's divisions.
+fn is_divider(text: Str) -> Bool {
+  ["-", "*", "_", ":"].any(mark => {
+    text.starts_with(mark) and text.count(mark) >= 3 and text.replace(mark, "").is_blank()
+  })
+}
+
+// Returns a list item's text without its checkbox, so that ticking it doesn't reword a card.
+fn item_text(text: Str, in_paragraph: Bool) -> Str? {
+  number_size = text.skip(0, digits)
+  is_bullet = text.get(0) is some('-' | '*' | '+')
+  is_numbered = number_size > 0 and text.get(number_size) is some('.' | ')')
+
+  // A wrapped sentence may put "2019." at the start of a line.
+  if not (is_bullet or (is_numbered and (not in_paragraph or text[..number_size] == "1"))) {
+    return none
+  }
+
+  item = try after_marker(text, number_size + 1)
+  item.strip_prefix("[ ] ") else item.strip_prefix("[x] ") else item.strip_prefix("[X] ") else item
+}
+
+// A marker only counts if a space or the end of the line follows it.
+fn after_marker(text: Str, marker_size: Int) -> Str? {
+  if text.get(marker_size) is some(next) and not next.is_space() { return none }
+  text[marker_size..].trim_start()
+}
+
+fn opens_math(text: Str) -> Bool {
+  text.count("$$") % 2 == 1 and (text.starts_with("$$") or text.ends_with("$$"))
+}
+
+fn verbatim_opened_by(text: Str) -> VerbatimKind? {
+  ticks = text.skip(0, "`")
+  tildes = text.skip(0, "~")
+  if ticks >= 3 and not text[ticks..].has('`') { return :code(text[..ticks]) }
+  if tildes >= 3 { return :code(text[..tildes]) }
+  if text.starts_with("<!--") and not text.contains("-->") { return :comment }
+  none
+}
+
+fn VerbatimKind.is_closed_by(self, text: Str) -> Bool {
+  match self {
+    :code(fence) => text.starts_with(fence) and text.bytes.all(byte => byte == fence[0])
+    :comment => text.contains("-->")
+  }
+}

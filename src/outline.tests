@@ -1,0 +1,84 @@
+// Shows each block as its line, its ancestors and its text.
+fn sketch(note: Str) -> List<Text> {
+  blocks = parse(note).blocks
+  blocks.map(block => {
+    var path = copy block.text, parent = block.parent
+    while parent is some(at) {
+      path = "{blocks[at].text}/{path}"
+      parent = blocks[at].parent
+    }
+
+    "{block.line} {path}"
+  })
+}
+
+test "a heading is under the last one of a higher level" {
+  expect sketch("# A\n### B\nx\n## C ##\ny\n# C#\nz")
+    == ["1 A", "2 A/B", "3 A/B/x", "4 A/C", "5 A/C/y", "6 C#", "7 C#/z"]
+  expect sketch("A\n===\nB\n---\nx") == ["1 A", "3 A/B", "5 A/B/x"]
+  expect sketch("#tag\n\n####### x") == ["1 #tag", "3 ####### x"]
+}
+
+test "list items nest by their indentation" {
+  expect sketch("# H\n- a\n  * b\n\t1. c\n  + d\n- e")
+    == ["1 H", "2 H/a", "3 H/a/b", "4 H/a/b/c", "5 H/a/d", "6 H/e"]
+  expect sketch("- a\n\n  inside\n\noutside") == ["1 a", "3 a/inside", "5 outside"]
+  expect sketch("- a\n# H\n  - b") == ["1 a", "2 H", "3 H/b"]
+  expect sketch("- [ ] a\n- [x] b") == ["1 a", "2 b"]
+}
+
+test "wrapped lines stay together" {
+  expect sketch("a\nb\n\n- c\n  d\n- e") == ["1 a\nb", "4 c\nd", "6 e"]
+  expect sketch("found in\n2019. Then\n*more*") == ["1 found in\n2019. Then\n*more*"]
+  expect sketch("steps\n1. a\n2. b") == ["1 steps", "2 a", "3 b"]
+}
+
+test "displayed math stays in its paragraph" {
+  expect sketch("a\n$$\n|x|\n+ y\n$$\n- b") == ["1 a\n$$\n|x|\n+ y\n$$", "6 b"]
+  expect sketch("$$\n\n- b") == ["1 $$", "3 b"]
+}
+
+test "quotes, rules and table rows end a paragraph" {
+  expect sketch("a\n> b\n> c\n>\n> - d\n>   - e") == ["1 a", "2 b\nc", "5 d", "6 d/e"]
+  expect sketch("a\n* * *\nb\n:::\nc") == ["1 a", "3 b", "5 c"]
+  expect sketch("a\n| b |\n| c |\nd") == ["1 a", "2 | b |", "3 | c |", "4 d"]
+}
+
+test "code, comments and front matter are left out" {
+  expect sketch("---\ntitle: x\n---\na") == ["4 a"]
+  expect sketch("---\n\na\n\n---\nb") == ["3 a", "6 b"]
+  expect sketch("a\n````sh\n# no\n```\n````\nb") == ["1 a", "6 b"]
+  expect sketch("~~~\nno\n~~~\n<!-- no\n\nno -->\nb") == ["7 b"]
+  expect sketch("- ```\n  no\n  ```\n- b") == ["1 ", "4 b"]
+  expect sketch("```a``` b") == ["1 ```a``` b"]
+}
+
+test "code that's never closed is reported" {
+  expect parse("a\n```\nb").unclosed_line == 2
+  expect parse("a\n```\nb\n```").unclosed_line is none
+}
+
+test "a note from Windows reads the same" {
+  expect sketch("\u{feff}# A\r\nb\r\n") == ["1 A", "2 A/b"]
+}
+
+table Scrap | text: Str {
+  newline   | "\n"
+  space     | " "
+  tab       | "\t"
+  hash      | "#"
+  dash      | "-"
+  rule      | "---"
+  number    | "1."
+  quote     | ">"
+  fence     | "```"
+  comment   | "<!--"
+  bar       | "|"
+  word      | "é"
+}
+
+test "in any note, a block comes after its parent" (scraps: List<Scrap>) {
+  for at, block in parse(scraps.map(scrap => scrap.text).join("")).blocks {
+    if block.parent is some(parent) { expect parent < at }
+  }
+}
