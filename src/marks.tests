@@ -1,0 +1,90 @@
+fn cards(block: Str) -> List<Text> {
+  read(block, 1).drafts.map(draft => "{draft.question} = {draft.answer}")
+}
+
+fn mistakes(block: Str) -> List<Mistake> { read(block, 1).warnings.map(warning => warning.mistake) }
+
+test "a question makes one card, and a definition makes two" {
+  expect read("Why? :: Because", 7).drafts
+    == [Draft { line: 7, kind: :question, question: "Why?", answer: "Because" }]
+  expect read("ion ::: charged atom", 1).drafts == [
+    Draft { line: 1, kind: :definition, question: "ion", answer: "charged atom" },
+    Draft { line: 1, kind: :reverse_definition, question: "charged atom", answer: "ion" },
+  ]
+  expect cards("Type of id? :: id :: a -> a") == ["Type of id? = id :: a -> a"]
+}
+
+test "each hidden phrase makes a card that shows the others" {
+  expect cards(`{{Actin}} binds {{ myosin }}.`)
+    == ["[...] binds myosin. = Actin", "Actin binds [...]. = myosin"]
+  expect cards(`{{A}} pairs with T, and T with {{A}}`)
+    == ["[...] pairs with T, and T with [...] = A"]
+  expect cards(`Use {{the set {1, 2}}}`) == [`Use [...] = the set {1, 2}`]
+  expect cards(`{{a :: b}} c`) == ["[...] c = a :: b"]
+  expect cards(`Why? :: It's {{hot}}`) == ["Why? = It's hot", "Why? :: It's [...] = hot"]
+}
+
+test "wrapping, spacing and the typing of accents don't change the wording" {
+  expect cards("Which\ncafe\u{301}?  ::\nthe\told one") == ["Which caf\u{e9}? = the old one"]
+  expect cards("a \{\{b\nc}}\nd") == ["a [...] d = b c"]
+}
+
+test "a glossary has a card on each line" {
+  block = "a :: `b\nc`\nd\ne :: f\ng \{\{h}}\ni :: j"
+  expect cards(block) == ["a = `b c` d", "e = f", "g [...] = h", "i = j"]
+  expect read(block, 1).drafts.map(draft => draft.line) == [1, 4, 5, 6]
+}
+
+test "code, math and escapes hold no marks" {
+  block = each(
+    "std::vector, a:: b and a :::: b",
+    "`f :: Int` and `` ` \{\{x}} ``",
+    `$x^{{2}}$ and $$ a :: b $$`,
+    `\{{x}} and a \:: b`,
+  )
+  expect read(block, 1) == Marked { title: block }
+}
+
+test "a comment is no part of a card" {
+  expect cards("a :: b <!-- check this -->") == ["a = b"]
+  expect cards("<!-- a :: b -->").is_empty()
+}
+
+test "code and math may be hidden, and a price isn't math" {
+  expect cards(`It's {{$\frac{1}{x^{2}}$}}`) == [`It's [...] = $\frac{1}{x^{2}}$`]
+  expect cards(`{{$5}} or {{$6}}`) == ["[...] or $6 = $5", "$5 or [...] = $6"]
+  expect cards("A lone ` is? :: a backtick") == ["A lone ` is? = a backtick"]
+}
+
+test "a mark that makes no card gets a warning" {
+  expect mistakes(":: a") == [:no_question]
+  expect mistakes("a :::") == [:no_answer]
+  expect mistakes(`a {{ }}`) == [:empty_phrase]
+  expect mistakes(`a {{b and {{c}}`) == [:unclosed_phrase]
+  expect cards(`a {{b and {{c}}`) == [`a {{b and [...] = c`]
+}
+
+test "a block lends its words without its marks or its answer" {
+  expect read(`The {{Krebs}} cycle`, 1).title == "The Krebs cycle"
+  expect read("enzyme ::: a catalyst", 1).title == "enzyme"
+}
+
+table Scrap | text: Str {
+  newline   | "\n"
+  space     | " "
+  one_way   | " :: "
+  two_way   | " ::: "
+  open      | `{{`
+  close     | `}}`
+  brace     | `{`
+  backtick  | "`"
+  dollar    | "$"
+  backslash | `\`
+  word      | "é"
+}
+
+test "no card has a blank side" (scraps: List<Scrap>) {
+  for draft in read(scraps.map(scrap => scrap.text).join(""), 1).drafts {
+    expect not draft.question.is_blank() and not draft.answer.is_blank()
+  }
+}

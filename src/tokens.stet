@@ -1,0 +1,120 @@
+// Splits a block's text into marks and the words between them.
+import unicode
+
+pub table Separator | spelling: Str {
+  one_way           | "::"
+  two_way           | ":::"
+}
+
+pub type Token = words(Text) | hidden(Text) | separator(Separator) | unclosed
+
+// Code, math or a hidden phrase that wraps counts as part of the line where it begins.
+pub data Line { number: Int, tokens: List<Token> = [] }
+
+// Something that was found in the text, and the position just after it.
+type Found { token: Token, end: Size }
+
+pub fn scan(block: Str, first_line: Int) -> List<Line> {
+  var lines = List<Line>(), line = Line { number: first_line }
+  var at = 0, words_start = 0, line_start = 0
+  while at < block.size {
+    if block[at] == '\n' {
+      at += 1
+      line.tokens.push(:words(block[words_start..at]))
+      number = line.number + block[line_start..at].count("\n")
+      lines.push(replace(edit line, Line { number }))
+      words_start = at
+      line_start = at
+    } else if token_at(block, at) is some(found) {
+      line.tokens.push(:words(block[words_start..at]))
+      line.tokens.push(found.token)
+      at = found.end
+      words_start = at
+    } else {
+      at = step_over(block, at)
+    }
+  }
+
+  line.tokens.push(:words(block[words_start..]))
+  lines.push(line)
+  lines
+}
+
+fn token_at(text: Str, at: Size) -> Found? {
+  match text[at] {
+    ':' => separator_at(text, at)
+    '{' => phrase_at(text, at)
+    '<' => comment_at(text, at)
+    else => none
+  }
+}
+
+// A comment adds no words to a card, and a mark in one makes no card.
+fn comment_at(text: Str, at: Size) -> Found? {
+  if not text[at..].starts_with("<!--") { return none }
+  Found { token: :words(""), end: at + 3 + try text[at..].find_bytes("-->") }
+}
+
+// A separator needs space on both sides, so std::vector has none.
+fn separator_at(text: Str, at: Size) -> Found? {
+  if at > 0 and not text[at - 1].is_space() { return none }
+  end = text.skip(at, ":")
+  if text.get(end) is some(next) and not next.is_space() { return none }
+  separator = try Separator.all.first_where(each => each.spelling.size == end - at)
+  Found { token: :separator(separator), end }
+}
+
+// Single braces may nest in a phrase, as in {{the set {1, 2}}}.
+fn phrase_at(text: Str, at: Size) -> Found? {
+  if not text.bytes[at..].starts_with("\{\{") { return none }
+  start = at + 2
+  var end = start, depth = 0
+  while end < text.size {
+    if depth == 0 and text.bytes[end..].starts_with("}}") {
+      return Found { token: :hidden(tidy(text[start..end])), end: end + 2 }
+    }
+
+    if text.bytes[end..].starts_with("\{\{") { break }
+    if text[end] == '{' { depth += 1 }
+    if text[end] == '}' and depth > 0 { depth -= 1 }
+    end = step_over(text, end)
+  }
+
+  Found { token: :unclosed, end: start }
+}
+
+// Returns the position after one byte, or after all of an escape, some code or some math, since
+// nothing in those is a mark.
+fn step_over(text: Str, at: Size) -> Size {
+  match text[at] {
+    '\\' if text.get(at + 1) is some('\\' | '`' | '$' | '{' | '}') => at + 2
+    '`' => code_end(text, at)
+    '$' => math_end(text, at) else at + 1
+    else => at + 1
+  }
+}
+
+// Code ends at as many backticks as it began with. Without those, it's only some backticks.
+fn code_end(text: Str, at: Size) -> Size {
+  opened = text.skip(at, "`")
+  var from = opened
+  while text.bytes[from..].find('`') is some(offset) {
+    start = from + offset
+    from = text.skip(start, "`")
+    if from - start == opened - at { return from }
+  }
+
+  opened
+}
+
+// This is Pandoc's rule, by which "$5 or $6" is no math.
+fn math_end(text: Str, at: Size) -> Size? {
+  first = try text.get(at + 1)
+  if first == '$' { return at + 4 + try text[at + 2..].find_bytes("$$") }
+  close = at + 1 + try text[at + 1..].find('$')
+  is_price = text.get(close + 1) is some(next) and next.is_digit()
+  if first.is_space() or text[close - 1].is_space() or is_price { none } else { close + 1 }
+}
+
+// Spacing, wrapping and the way that an accent was typed aren't part of a card's wording.
+pub fn tidy(text: Str) -> Text { unicode.nfc(unicode.words(text).join(" ")) }
