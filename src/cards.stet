@@ -1,0 +1,57 @@
+// Draws the cards from one note.
+import ./context
+import ./marks { Kind }
+import ./outline
+
+// Where a card is: its note, and the titles of the headings and list items above it.
+pub data Place { file: Text, parents: List<Text> }
+
+pub data Card { kind: Kind, context: Text, question: Text, answer: Text, place: Place, line: Int }
+
+pub data Warning { file: Text, line: Int, message: Text }
+
+// What some notes hold, in the order that it's written.
+pub data Drawn { cards: List<Card> = [], warnings: List<Warning> = [] }
+
+const unclosed_message = "this code or comment is never closed, so nothing below it makes a card"
+
+pub fn Drawn.add_note(edit self, file: Str, note: Str) {
+  parsed = outline.parse(note)
+  var titles = List<Text>()
+  for block in parsed.blocks {
+    marked = marks.read(block.text, block.line)
+    titles.push(marked.title)
+    for warning in marked.warnings {
+      @warnings.push(Warning { file, line: warning.line, message: warning.mistake.message })
+    }
+
+    if marked.drafts.is_empty() { continue }
+    place = Place { file, parents: titles_above(block, parsed.blocks, titles) }
+    for draft in marked.drafts { @cards.push(card_for(draft, place)) }
+  }
+
+  if parsed.unclosed_line is some(line) {
+    @warnings.push(Warning { file, line, message: unclosed_message })
+  }
+}
+
+fn titles_above(block: outline.Block, blocks: [outline.Block], titles: [Text]) -> List<Text> {
+  var above = List<Text>(), parent = block.parent
+  while parent is some(at) {
+    if not titles[at].is_empty() { above.push(titles[at]) }
+    parent = blocks[at].parent
+  }
+
+  above.reversed()
+}
+
+fn card_for(draft: marks.Draft, place: Place) -> Card {
+  Card {
+    kind: draft.kind,
+    context: context.safe_context(place.parents, draft.answer),
+    question: draft.question,
+    answer: draft.answer,
+    place,
+    line: draft.line,
+  }
+}
