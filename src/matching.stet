@@ -32,6 +32,10 @@ pub fn Matching.offer(edit self, pair: Pair) {
   }
 }
 
+pub fn Matching.offer_all(edit self, pairs: [Pair]) {
+  for pair in pairs { @offer(pair) }
+}
+
 // Pairs the items whose key occurs exactly once in each list. One with no key is left out.
 pub fn unique_pairs<K: Key + Copy + Owned>(earlier: [K?], later: [K?]) -> List<Pair> {
   in_earlier = sole_positions(earlier)

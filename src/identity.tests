@@ -1,0 +1,53 @@
+import ./samples { draw }
+
+// Returns the id that each card in the later notes gets, or 0 if it's new. The earlier cards are
+// numbered from 1, with the retired ones last.
+fn ids(earlier: Str, later: Str, retired: Str = "") -> List<Int> {
+  var known = List<Entry>()
+  for (notes, is_retired) in [(earlier, false), (retired, true)] {
+    for card in draw(notes) {
+      known.push(Entry { id: known.size + 1, retired: is_retired, relearn: false, card })
+    }
+  }
+
+  identify(known, draw(later)).predecessors.map(at => if at is some(it) { known[it].id } else { 0 })
+}
+
+test "a card with unique wording is followed anywhere, even if another takes its place" {
+  expect ids("a|p :: 1\nq :: 2", "b|# H\nq :: 2\nr :: 3|c|- x\n  - p :: 1") == [2, 0, 1]
+  expect ids("a|p :: 1", "a|p :: 2|b|p :: 1") == [0, 1]
+}
+
+test "a definition keeps its identities when it's turned around, or made from a question" {
+  expect ids("a|x ::: y", "a|y ::: x") == [2, 1]
+  expect ids("a|x :: y", "a|x ::: y") == [1, 0]
+}
+
+test "when a card is copied, the one that stayed keeps the identity" {
+  expect ids("b|p :: 1", "a|p :: 1|b|p :: 1") == [0, 1]
+  expect ids("a|p :: 1", "a|p :: 1\np :: 1") == [1, 0]
+  expect ids("a|p :: 1|b|p :: 1", "b|p :: 1") == [2]
+}
+
+test "copies that move are told apart by their headings, then by their notes, then by order" {
+  expect ids("a|# X\np :: 1\n# Y\np :: 1", "b|# Y\np :: 1\n# X\np :: 1") == [2, 1]
+  expect ids("b|# X\np :: 1|c|# Y\np :: 1", "a|# Z\np :: 1|b|# W\np :: 1") == [2, 1]
+  expect ids("a|# X\np :: 1\np :: 1", "b|p :: 1\np :: 1") == [1, 2]
+}
+
+test "a question that stays in its place keeps its identity with a new answer" {
+  expect ids("a|p :: 1|b|p :: 2", "a|p :: 3|b|p :: 4") == [1, 2]
+  expect ids("a|p :: no|b|p :: yes|c|p :: yes", "a|p :: yes|c|p :: yes") == [1, 3]
+  expect ids("a|p :: no", "a|p :: yes", retired: "b|p :: yes") == [1]
+}
+
+test "a question that moves and gets a new answer is followed only if no other card asks it" {
+  expect ids("a|p :: 1", "b|p :: 2") == [1]
+  expect ids("a|p :: 1|c|p :: 3", "b|p :: 2|c|p :: 3") == [0, 2]
+}
+
+test "a retired card comes back by its exact wording, but never displaces an active one" {
+  expect ids("", "b|p :: 1\nq :: 3", retired: "a|p :: 1\nq :: 2") == [1, 0]
+  expect ids("a|p :: 1", "b|p :: 1", retired: "b|p :: 1") == [1]
+  expect ids("", "b|p :: 1", retired: "a|p :: 1|b|p :: 1") == [2]
+}
