@@ -1,6 +1,7 @@
 // The deck: every card that the notes have ever had, each under its own number.
 import json { Json }
-import ./cards { Card }
+import ./cards { Card, Place }
+import ./identity
 
 pub data Entry {
   id: Int,
@@ -28,3 +29,49 @@ pub fn decode(saved: [u8]) -> Deck {
 }
 
 pub fn Deck.encode(self) -> List<u8> { concat([json.pretty(json.encode(self)), "\n"]) }
+
+// Returns the deck for notes that now hold the cards in `found`.
+pub fn Deck.updated(self, found: [Card]) -> Deck {
+  matches = identity.identify(@entries, found)
+  outdated = outdated_prompts(@entries, found)
+  var entries = List<Entry>()
+  for at, entry in @entries {
+    entries.push(match matches.successors[at] {
+      some(successor) => entry.revised(found[successor], outdated)
+      none => Entry { ..entry, retired: true }
+    })
+  }
+
+  for at, card in found {
+    if matches.predecessors[at] is none {
+      entries.push(Entry { id: entries.size + 1, retired: false, relearn: false, card })
+    }
+  }
+
+  Deck { entries }
+}
+
+// A question as she meets it, in its place.
+type Prompt { place: Place, question: Text }
+
+fn prompt_of(card: Card) -> Prompt { Prompt { place: card.place, question: card.question } }
+
+// Finds the prompts that have lost an answer. When two cards trade answers, their identities follow
+// their wordings, so this is the only sign that what she learned is now wrong.
+fn outdated_prompts(known: [Entry], found: [Card]) -> Set<Prompt> {
+  current = Set.of(found.map(card => (prompt_of(card), copy card.answer)))
+  var outdated = Set<Prompt>()
+  for entry in known {
+    if not entry.retired and not current.has((prompt_of(entry.card), copy entry.card.answer)) {
+      _ = outdated.add(prompt_of(entry.card))
+    }
+  }
+
+  outdated
+}
+
+fn Entry.revised(self, card: Card, outdated: Set<Prompt>) -> Entry {
+  has_arrived = @retired or prompt_of(card) != prompt_of(@card)
+  has_new_answer = card.answer != @card.answer or (has_arrived and outdated.has(prompt_of(card)))
+  Entry { id: @id, retired: false, relearn: @relearn or has_new_answer, card }
+}
