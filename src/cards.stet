@@ -8,7 +8,7 @@ pub data Place { file: Text, parents: List<Text> }
 
 pub data Card { kind: Kind, context: Text, question: Text, answer: Text, place: Place, line: Int }
 
-pub data Warning { file: Text, line: Int, message: Text }
+pub data Warning { file: Text, line: Int?, message: Text }
 
 // What some notes hold, in the order that it's written.
 pub data Drawn { cards: List<Card> = [], warnings: List<Warning> = [] }
