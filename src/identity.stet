@@ -1,6 +1,7 @@
 // Decides which of the deck's cards each card in the notes is.
 import ./cards { Card }
 import ./deck { Entry }
+import ./likeness
 import ./matching { Matching, Pair, ordered_pairs, unique_pairs }
 
 // Which of the deck's cards a step looks at.
@@ -33,6 +34,9 @@ pub fn identify(known: [Entry], found: [Card]) -> Matching {
     )
   )
 
+  known_rest = known_left(matches, known, :active, card => copy card)
+  found_rest = found_left(matches, found, card => copy card)
+  matches.offer_all(likeness.likely_pairs(known_rest, found_rest))
   matches
 }
 

@@ -51,3 +51,58 @@ test "a retired card comes back by its exact wording, but never displaces an act
   expect ids("a|p :: 1", "b|p :: 1", retired: "b|p :: 1") == [1]
   expect ids("", "b|p :: 1", retired: "a|p :: 1|b|p :: 1") == [2]
 }
+
+test "a reworded card is recognized in its place" {
+  (earlier, later) = each(
+    ("What makes ATP? :: Mitochondria", "Which organelle makes ATP? :: Mitochondria"),
+    ("What makes ATP? :: Mitochondria", "What makes most ATP? :: The mitochondria"),
+    ("mitochondira :: makes ATP", "mitochondria :: makes ATP"),
+    (
+      "Why blue? :: Rayleigh scattering of light",
+      "Sky color's cause :: Rayleigh scattering of light",
+    ),
+    (`Water boils at {{100 C}}`, `At sea level, water boils at {{100 C}}.`),
+    ("细胞的能量来自哪里 :: 线粒体", "细胞的能量主要来自哪里 :: 线粒体"),
+  )
+  expect ids("a|{earlier}", "a|Unrelated? :: Quite\n\n{later}") == [0, 1]
+}
+
+test "a different card in the same place is new, even with the same short answer" {
+  expect ids("a|Was it randomized? :: yes", "a|Do bats lay eggs? :: yes") == [0]
+  expect ids("a|Capital of France? :: Paris", "a|Capital of Spain? :: Madrid") == [0]
+}
+
+test "a card that has also moved has to be more alike" {
+  earlier = "a|What makes ATP? :: Mitochondria"
+  expect ids(earlier, "b|What makes most ATP? :: Mitochondria") == [1]
+  expect ids(earlier, "b|Which organelle makes ATP? :: Mitochondria") == [0]
+}
+
+test "both directions of a definition survive a change to either side" {
+  earlier = "a|osmosis ::: diffusion of water through a membrane"
+  expect ids(earlier, "a|osmosis ::: solvent flowing toward more solute") == [1, 2]
+  expect ids(earlier, "a|endosmose ::: diffusion of water through a membrane") == [1, 2]
+}
+
+test "the hidden phrases of an edited sentence aren't mixed up" {
+  expect ids(`a|{{Actin}} binds {{myosin}} in muscle`, `a|In muscle, {{myosin}} binds {{actin}}`)
+    == [2, 1]
+}
+
+test "the closest wording wins, and then the nearest place" {
+  earlier = "a|Speed of light in air? :: fast\nSpeed of sound in air? :: fast"
+  expect ids(earlier, "a|The speed of sound in air? :: fast\nThe speed of light in air? :: fast")
+    == [2, 1]
+  expect ids("b|Speed of light :: c", "a|The speed of light :: c|b|The speed of light :: c")
+    == [0, 1]
+}
+
+test "a mass edit is followed when there are too many cards to compare them all" {
+  var earlier = "a|", later = "b|"
+  for number in 0..500 {
+    earlier.add("What is the mass of sample {number}? :: about {number * 7} grams\n")
+    later.add("What was the mass of sample {499 - number}? :: about {(499 - number) * 7} grams\n")
+  }
+
+  expect ids(earlier, later) == List.filled_by(500, at => 500 - at)
+}
