@@ -21,6 +21,7 @@ Deck is Json {
 }
 
 pub data NotADeck { why: Text }
+pub data NoSuchCard { id: Int }
 
 pub fn Deck.new() -> Deck { Deck { entries: [] } }
 
@@ -29,6 +30,15 @@ pub fn decode(saved: [u8]) -> Deck {
 }
 
 pub fn Deck.encode(self) -> List<u8> { concat([json.pretty(json.encode(self)), "\n"]) }
+
+pub fn Deck.count_to_relearn(self) -> Int {
+  @entries.count(entry => entry.relearn and not entry.retired)
+}
+
+pub fn Deck.mark_relearned(edit self, id: Int) {
+  if not (1 <= id <= @entries.size) { fail NoSuchCard { id } }
+  @entries[id - 1].relearn = false
+}
 
 // Returns the deck for notes that now hold the cards in `found`.
 pub fn Deck.updated(self, found: [Card]) -> Deck {

@@ -4,7 +4,7 @@ import io
 import printf
 import system
 import ./cards { Warning }
-import ./deck { Deck, NotADeck }
+import ./deck { Deck, NoSuchCard, NotADeck }
 import ./notes
 import ./report
 
@@ -13,14 +13,22 @@ data Options { command: Command }
 
 type Command =
   | update(notes: cli.File, Update)  // bring the deck up to date with a folder of notes
+  | relearned(ids: Ids, DeckOption)  // clear the relearning mark from these cards
 
 data Update {
   deck: cli.File,  // the deck, which is created if it's missing
   dry_run: Bool,   // say what would change, and save nothing
 }
 
+data DeckOption {
+  deck: cli.File,  // the deck that update wrote
+}
+
+type Ids = List<Int> where not it.is_empty(), "name at least one card"
+
 Options is cli.Cli { command as "COMMAND" }
 Update is cli.Cli { deck as "--deck DECK" }
+DeckOption is cli.Cli { deck as "--deck DECK" }
 
 data Refused { why: Text }
 
@@ -33,6 +41,7 @@ fn main() -> u8 {
     return report_error(exit_failed, match e {
       io.Error(error) => error.unquoted()
       NotADeck(damage) => "the deck can't be read, and was left as it is: {damage.why}"
+      NoSuchCard(card) => "the deck has no card #{card.id}, so nothing was changed"
       Refused(refusal) => refusal.why
     })
   }
@@ -48,6 +57,7 @@ fn main() -> u8 {
 fn run(command: Command) -> Text {
   match command {
     :update(folder, options) => update(folder.path(), options)
+    :relearned(ids, options) => relearned(ids, options.deck.path())
   }
 }
 
@@ -84,6 +94,18 @@ fn refresh(saved: [u8]?, folder: Path) -> Outcome {
   drawn = notes.draw_cards(folder)
   after = before.updated(drawn.cards)
   Outcome { report: report.describe(before, after), deck: after, warnings: drawn.warnings }
+}
+
+fn relearned(ids: [Int], path: Path) -> Text {
+  var left = 0
+  io.update(path, saved => {
+    var current = deck.decode(saved else fail io.error(path, :missing))
+    for id in ids { current.mark_relearned(id) }
+    left = current.count_to_relearn()
+    current.encode()
+  })
+
+  "{left.with_noun("card", "cards")} left to relearn\n"
 }
 
 fn report_error(exit_code: u8, message: Str) -> u8 {

@@ -90,6 +90,21 @@ test "a file that isn't a deck is never overwritten" with scenarios {
   })
 }
 
+test "a mark is cleared only for the cards that she names, and stays cleared" with scenarios {
+  with_edited_notes(() => {
+    expect run_command(update_command).exit_code == 0
+    expect run_command("relearned 1 {each(0, 4)} --deck deck.json").exit_code == 1
+    expect run_command("relearned 4 --deck deck.json")
+      == failure("the deck has no card #4, so nothing was changed")
+    expect run_command("relearned 1 --deck none.json")
+      == failure("none.json: no such file or folder")
+    expect run_command("relearned --deck deck.json").exit_code == 2
+    expect run_command("relearned 2 3 --deck deck.json").stdout == "1 card left to relearn\n"
+    expect run_command("relearned 1 --deck deck.json").stdout == "0 cards left to relearn\n"
+    expect run_command(update_command).stdout.ends_with("; 0 to relearn\n")
+  })
+}
+
 test "whatever fails, the deck is the old one or the new one" with scenarios {
   with_edited_notes(() => check_all_or_nothing(update_command))
 }
@@ -98,6 +113,7 @@ table Concurrent | arguments: Str {
   update         | "update notes --deck deck.json"
   update_part    | "update notes/lab --deck deck.json"
   dry_run        | "update notes --deck deck.json --dry-run"
+  relearned      | "relearned 1 --deck deck.json"
 }
 
 test "two commands at once act as if one ran after the other" (

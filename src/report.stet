@@ -21,7 +21,7 @@ pub fn describe(before: Deck, after: Deck) -> List<Text> {
 
   totals = Change.all.map(change => "{all_changes.count(each => each == change)} {change.name}")
   active = after.entries.count(entry => not entry.retired)
-  to_relearn = after.entries.count(entry => entry.relearn and not entry.retired)
+  to_relearn = after.count_to_relearn()
   lines.push("{active.with_noun("card", "cards")}: {totals.join(", ")}; {to_relearn} to relearn")
   lines
 }
