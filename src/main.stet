@@ -5,6 +5,7 @@ import printf
 import system
 import ./cards { Warning }
 import ./deck { Deck, NoSuchCard, NotADeck }
+import ./export
 import ./notes
 import ./report
 
@@ -13,6 +14,7 @@ data Options { command: Command }
 
 type Command =
   | update(notes: cli.File, Update)  // bring the deck up to date with a folder of notes
+  | export(DeckOption)               // print the cards to study, as CSV
   | relearned(ids: Ids, DeckOption)  // clear the relearning mark from these cards
 
 data Update {
@@ -47,7 +49,7 @@ fn main() -> u8 {
   }
 
   io.write_stdout(output) catch e {
-    return report_error(exit_output_lost, "the work is done, but its output was lost: {e}")
+    return report_error(exit_output_lost, "any change was saved, but the output was lost: {e}")
   }
 
   0
@@ -57,6 +59,7 @@ fn main() -> u8 {
 fn run(command: Command) -> Text {
   match command {
     :update(folder, options) => update(folder.path(), options)
+    :export(options) => export.to_csv(deck.decode(io.read(options.deck.path())))
     :relearned(ids, options) => relearned(ids, options.deck.path())
   }
 }

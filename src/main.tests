@@ -105,6 +105,20 @@ test "a mark is cleared only for the cards that she names, and stays cleared" wi
   })
 }
 
+test "export prints the saved deck" with scenarios {
+  with_edited_notes(() => {
+    stdout = """
+      id,context,question,answer,relearn,source
+      1,Cells,What makes ATP?,Mitochondria,,cells.md:3
+      2,Cells,osmosis,diffusion of water,,cells.md:5
+      3,Cells,diffusion of water,osmosis,,cells.md:5
+
+      """
+    expect run_command("export --deck deck.json") == CommandResult { stdout }
+    expect run_command("export --deck none.json") == failure("none.json: no such file or folder")
+  })
+}
+
 test "whatever fails, the deck is the old one or the new one" with scenarios {
   with_edited_notes(() => check_all_or_nothing(update_command))
 }
@@ -114,6 +128,7 @@ table Concurrent | arguments: Str {
   update_part    | "update notes/lab --deck deck.json"
   dry_run        | "update notes --deck deck.json --dry-run"
   relearned      | "relearned 1 --deck deck.json"
+  export         | "export --deck deck.json"
 }
 
 test "two commands at once act as if one ran after the other" (
