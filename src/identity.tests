@@ -106,3 +106,8 @@ test "a mass edit is followed when there are too many cards to compare them all"
 
   expect ids(earlier, later) == List.filled_by(500, at => 500 - at)
 }
+
+test "so is an edit to a paragraph with that many hidden phrases" {
+  paragraph = List.filled_by(250, at => "\{\{{at}}}").join(" ")
+  expect ids("a|{paragraph}", "a|Count: {paragraph}") == List.filled_by(250, at => at + 1)
+}

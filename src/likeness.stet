@@ -28,8 +28,8 @@ type Profile {
 }
 
 // Something that a card may share with its earlier self. Every card has `anything`, so that all are
-// compared when there are few.
-type Clue = word(Text) | place(Place) | anything
+// compared when there are few. Only `answer` tells apart the hidden phrases of one paragraph.
+type Clue = word(Text) | answer(Text) | place(Place) | anything
 
 type Scored { pair: Pair, score: Int }
 
@@ -78,7 +78,7 @@ fn profile_of(card: Card) -> Profile {
   question = plain_words(card.question)
   answer = plain_words(card.answer)
   var clues = Set.of((question + answer).map(word => Clue.word(word)))
-  clues.extend([Clue.place(card.place), Clue.anything])
+  clues.extend([Clue.answer(answer.join(" ")), Clue.place(card.place), Clue.anything])
   Profile {
     question: trigrams(question),
     answer: trigrams(answer),
