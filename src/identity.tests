@@ -111,3 +111,14 @@ test "so is an edit to a paragraph with that many hidden phrases" {
   paragraph = List.filled_by(250, at => "\{\{{at}}}").join(" ")
   expect ids("a|{paragraph}", "a|Count: {paragraph}") == List.filled_by(250, at => at + 1)
 }
+
+test "a new word that many other cards had doesn't lead the search astray" {
+  var earlier = "a|"
+  for number in 0..250 { earlier.add("tiny {number} :: no\n") }
+  for number in 0..300 {
+    earlier.add("mass {number} :: one\nprotons {number} :: dalton\n")
+  }
+
+  earlier.add("protons' mass? :: one dalton")
+  expect ids(earlier, "b|protons' tiny mass? :: one daltons") == [851]
+}

@@ -16,8 +16,10 @@ table Distance | min_total: Int | min_question: Int | bonus: Int {
 // letters.
 const telling_answer_size = 20
 
-// Each card is compared with at most this many, so that a mass edit doesn't take quadratic time.
-const max_candidates = 200
+// So that a mass edit doesn't take quadratic time, each card looks at only so many entries of the
+// index, and is compared in full with only the best of those.
+const max_votes = 2000
+const max_candidates = 50
 
 type Profile {
   question: List<Int>,  // as trigrams
@@ -137,20 +139,23 @@ fn index_by_clue(profiles: [Profile?]) -> Map<Clue, List<Size>> {
   index
 }
 
-// Returns the cards that share the rarest clues, in the deck's order.
+// Returns the cards that share the most clues, in the deck's order. A rare clue counts for more.
 fn candidates(index: Map<Clue, List<Size>>, clues: Set<Clue>) -> List<Size> {
-  var groups = List<[Size]>(), chosen = Set<Size>()
+  var groups = List<[Size]>(), votes = Map<Size, Int>(), budget = max_votes
   for clue in clues {
     if index.get(clue) is some(group) { groups.push(group) }
   }
 
   groups.sort_by(group => group.size)
   for group in groups {
-    for at in group {
-      if chosen.size == max_candidates { break }
-      _ = chosen.add(at)
-    }
+    if group.size > budget and votes.size >= max_candidates { break }
+    weight = max_votes / group.size
+    voters = group.first_items(budget)
+    for at in voters { votes.get_or_insert(at, 0) += weight }
+    budget -= voters.size
   }
 
-  chosen.keys().sorted()
+  var ranked = votes.entry_list()
+  ranked.sort_by_int(entry => -entry.value)
+  ranked.first_items(max_candidates).map(entry => entry.key).sorted()
 }

@@ -19,9 +19,12 @@ pub fn describe(before: Deck, after: Deck) -> List<Text> {
     all_changes.extend(changed)
   }
 
-  totals = Change.all.map(change => "{all_changes.count(each => each == change)} {change.name}")
+  totals = Change.all.map(change => {
+    "{all_changes.count(each => each == change).with_commas()} {change.name}"
+  })
+
   active = after.entries.count(entry => not entry.retired)
-  to_relearn = after.count_to_relearn()
+  to_relearn = after.count_to_relearn().with_commas()
   lines.push("{active.with_noun("card", "cards")}: {totals.join(", ")}; {to_relearn} to relearn")
   lines
 }

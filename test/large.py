@@ -1,0 +1,52 @@
+#!/usr/bin/env python3
+# Runs the built program on a lifetime of notes, and checks each card's identity after mass edits.
+import json, os, random, shutil, subprocess, time
+
+CARDS, PER_NOTE = 50_000, 50
+rng = random.Random(1)
+vocabulary = ["".join(rng.choices("etaoinshrdlucmfwyp", k=rng.randint(3, 9))) for _ in range(5000)]
+
+
+def words(count):
+    return " ".join(rng.choices(vocabulary, k=count))
+
+
+def run(*arguments):
+    started = time.time()
+    command = [os.environ["PROGRAM"], *arguments, "--deck", "deck.json"]
+    output = subprocess.run(command, check=True, capture_output=True, text=True).stdout
+    print(f"{arguments[0]}: {time.time() - started:.1f} s")
+    return output.splitlines()
+
+
+# Writes the cards in this order, updates the deck, and checks that cards[i] has the id i + 1.
+def update(cards, order, folder, summary):
+    shutil.rmtree("notes", ignore_errors=True)
+    os.makedirs(f"notes/{folder}")
+    for start in range(0, CARDS, PER_NOTE):
+        with open(f"notes/{folder}/{start:06}.md", "w") as note:
+            note.write(f"# Topic {start}\n")
+            for at in order[start:start + PER_NOTE]:
+                note.write("- {} :: {}\n".format(*cards[at]))
+    last = run("update", "notes")[-1]
+    assert last == f"50,000 cards: {summary}", last
+    with open("deck.json") as deck:
+        entries = json.load(deck)["cards"]
+    assert [(e["card"]["question"], e["card"]["answer"]) for e in entries] == cards
+
+
+cards = [(f"What is {words(7)}?", words(4)) for _ in range(CARDS)]
+order = list(range(CARDS))
+update(cards, order, "a", "50,000 new, 0 restored, 0 moved, 0 reworded, 0 retired; 0 to relearn")
+
+rng.shuffle(order)
+update(cards, order, "b", "0 new, 0 restored, 50,000 moved, 0 reworded, 0 retired; 0 to relearn")
+
+# Every card moves and gets a new question, and every other one gets a new answer too.
+rng.shuffle(order)
+cards = [(q.replace("What is", "What was"), a + "s" * (at % 2)) for at, (q, a) in enumerate(cards)]
+update(cards, order, "c",
+       "0 new, 0 restored, 50,000 moved, 50,000 reworded, 0 retired; 25,000 to relearn")
+
+assert len(run("export")) == CARDS + 1
+assert run("relearned", "2") == ["24,999 cards left to relearn"]
