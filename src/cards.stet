@@ -15,7 +15,15 @@ pub data Drawn { cards: List<Card> = [], warnings: List<Warning> = [] }
 
 const unclosed_message = "this code or comment is never closed, so nothing below it makes a card"
 
+spec fn keeps_its_secret(card: Card) -> Bool {
+  card.context.is_empty() or not card.context.contains(card.answer)
+}
+
 pub fn Drawn.add_note(edit self, file: Str, note: Str) {
+  claim if (every card in old @cards { keeps_its_secret(card) }) {
+    every card in @cards { keeps_its_secret(card) }
+  }
+
   parsed = outline.parse(note)
   var titles = List<Text>()
   for block in parsed.blocks {

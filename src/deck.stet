@@ -42,6 +42,39 @@ pub fn Deck.mark_relearned(edit self, id: Int) {
 
 // Returns the deck for notes that now hold the cards in `found`.
 pub fn Deck.updated(self, found: [Card]) -> Deck {
+  // No id is dropped, so none is free to be used again.
+  claim result.entries.size >= @entries.size
+
+  // An unchanged card with unique wording keeps its id, wherever it is now.
+  claim every from in 0..@entries.size {
+    every to in 0..found.size {
+      if identity.is_unchanged_and_unique(@entries, from, found, to) {
+        result.entries[from].card == found[to] and not result.entries[from].retired
+      }
+    }
+  }
+
+  // A changed answer is marked, and no update clears a mark.
+  claim every at, was in @entries {
+    if was.relearn or result.entries[at].card.answer != was.card.answer {
+      result.entries[at].relearn
+    }
+  }
+
+  // A card that's just as it was gets no new mark.
+  claim every at, was in @entries {
+    if not was.retired and result.entries[at].card == was.card {
+      result.entries[at].relearn == was.relearn
+    }
+  }
+
+  // The active cards are the ones in the notes.
+  claim every card in found {
+    any entry in result.entries { not entry.retired and entry.card == card }
+  }
+
+  claim every entry in result.entries { entry.retired or found.has(entry.card) }
+
   matches = identity.identify(@entries, found)
   outdated = outdated_prompts(@entries, found)
   var entries = List<Entry>()
@@ -53,6 +86,16 @@ pub fn Deck.updated(self, found: [Card]) -> Deck {
   }
 
   for at, card in found {
+    invariant every to, predecessor in matches.predecessors {
+      if predecessor is some(from) {
+        from < entries.size and not entries[from].retired and entries[from].card == found[to]
+      }
+    }
+
+    invariant every to in 0..at {
+      any entry in entries { not entry.retired and entry.card == found[to] }
+    }
+
     if matches.predecessors[at] is none {
       entries.push(Entry { id: entries.size + 1, retired: false, relearn: false, card })
     }

@@ -7,8 +7,30 @@ import ./matching { Matching, Pair, ordered_pairs, unique_pairs }
 // Which of the deck's cards a step looks at.
 type Pool = active | retired
 
+spec fn same_wording(a: Card, b: Card) -> Bool { a.question == b.question and a.answer == b.answer }
+
+// Says that known[from] is active and is worded like found[to], and that no other active card and
+// no other card in the notes is worded like them.
+pub spec fn is_unchanged_and_unique(known: [Entry], from: Int, found: [Card], to: Int) -> Bool {
+  0 <= from < known.size
+    and 0 <= to < found.size
+    and not known[from].retired
+    and same_wording(known[from].card, found[to])
+    and (every at, entry in known {
+      at == from or entry.retired or not same_wording(entry.card, found[to])
+    })
+    and (every at, card in found { at == to or not same_wording(card, found[to]) })
+}
+
 // The surest evidence goes first, and each step only sees the cards that are left.
 pub fn identify(known: [Entry], found: [Card]) -> Matching {
+  claim result.successors.size == known.size and result.predecessors.size == found.size
+  claim every from in 0..known.size {
+    every to in 0..found.size {
+      if is_unchanged_and_unique(known, from, found, to) { result.successors[from] == to }
+    }
+  }
+
   var matches = Matching(known.size, found.size)
   matches.offer_all(
     unique_pairs(
@@ -16,6 +38,13 @@ pub fn identify(known: [Entry], found: [Card]) -> Matching {
       found.map(card => some(wording(card))),
     )
   )
+
+  pair_the_rest(edit matches, known, found)
+  matches
+}
+
+fn pair_the_rest(edit matches: Matching, known: [Entry], found: [Card]) {
+  claim matches.extends(old matches)
 
   // Copies of a card are told apart by where they are. A question that's still in its place is
   // taken for corrected before it's taken for a copy that has moved in.
@@ -37,7 +66,6 @@ pub fn identify(known: [Entry], found: [Card]) -> Matching {
   known_rest = known_left(matches, known, :active, card => copy card)
   found_rest = found_left(matches, found, card => copy card)
   matches.offer_all(likeness.likely_pairs(known_rest, found_rest))
-  matches
 }
 
 // The kind is left out, so a question that becomes a two-way definition is still the same card.

@@ -17,6 +17,15 @@ pub type Matching {
     if predecessor is some(earlier) { earlier < @successors.size and @successors[earlier] == later }
   }
 
+// Says that a matching is for the same lists as an older one, and still has all of its pairs.
+pub spec fn Matching.extends(self, older: Matching) -> Bool {
+  @successors.size == older.successors.size
+    and @predecessors.size == older.predecessors.size
+    and every at, successor in older.successors {
+      successor is none or @successors[at] == successor
+    }
+}
+
 pub fn Matching.new(earlier_size: Size, later_size: Size) -> Matching {
   Matching {
     successors: List<Size?>.filled(earlier_size, none),
@@ -33,15 +42,73 @@ pub fn Matching.offer(edit self, pair: Pair) {
 }
 
 pub fn Matching.offer_all(edit self, pairs: [Pair]) {
-  for pair in pairs { @offer(pair) }
+  claim @extends(old self)
+
+  // Every pair is made, unless something else has taken or asked for one of its items.
+  claim every pair in pairs {
+    if (old self).is_free(pair) and is_uncontested(pair, pairs) {
+      @successors[pair.earlier] == pair.later
+    }
+  }
+
+  for at, offered in pairs {
+    invariant @extends(old self)
+    invariant every pair in pairs {
+      if (old self).is_free(pair) and is_uncontested(pair, pairs) {
+        @successors[pair.earlier] == pair.later or (@is_free(pair) and not pairs[..at].has(pair))
+      }
+    }
+
+    @offer(offered)
+  }
+}
+
+spec fn Matching.is_free(self, pair: Pair) -> Bool {
+  pair.earlier < @successors.size
+    and pair.later < @predecessors.size
+    and @successors[pair.earlier] is none
+    and @predecessors[pair.later] is none
+}
+
+spec fn is_uncontested(pair: Pair, pairs: [Pair]) -> Bool {
+  every other in pairs {
+    (other.earlier == pair.earlier) == (other.later == pair.later)
+  }
+}
+
+// Says that there's a key at this position, and that it's nowhere else.
+pub spec fn is_sole<K: Equal + Exact>(keys: [K?], at: Int) -> Bool {
+  0 <= at < keys.size
+    and keys[at] is not none
+    and every other in 0..keys.size { other == at or keys[other] != keys[at] }
+}
+
+spec fn share_sole_key<K: Equal + Exact>(earlier: [K?], later: [K?], from: Int, to: Int) -> Bool {
+  is_sole(earlier, from) and is_sole(later, to) and earlier[from] == later[to]
 }
 
 // Pairs the items whose key occurs exactly once in each list. One with no key is left out.
 pub fn unique_pairs<K: Key + Copy + Owned>(earlier: [K?], later: [K?]) -> List<Pair> {
+  claim every pair in result { share_sole_key(earlier, later, pair.earlier, pair.later) }
+  claim every from in 0..earlier.size {
+    every to in 0..later.size {
+      if share_sole_key(earlier, later, from, to) { result.has(Pair { earlier: from, later: to }) }
+    }
+  }
+
   in_earlier = sole_positions(earlier)
+  in_later = sole_positions(later)
   var pairs = List<Pair>()
-  for key, position in sole_positions(later) {
-    if position is some(at) and in_earlier.get(key) is some(some(partner)) {
+  for at, item in later {
+    invariant every pair in pairs { share_sole_key(earlier, later, pair.earlier, pair.later) }
+    invariant every from in 0..earlier.size {
+      every to in 0..at {
+        if share_sole_key(earlier, later, from, to) { pairs.has(Pair { earlier: from, later: to }) }
+      }
+    }
+
+    key = item else continue
+    if in_later.get(key) is some(some(_)) and in_earlier.get(key) is some(some(partner)) {
       pairs.push(Pair { earlier: partner, later: at })
     }
   }
@@ -51,8 +118,29 @@ pub fn unique_pairs<K: Key + Copy + Owned>(earlier: [K?], later: [K?]) -> List<P
 
 // Maps each key to where it is, or to none if it's in several places.
 fn sole_positions<K: Key + Copy + Owned>(keys: [K?]) -> Map<K, Size?> {
+  claim every key, position in result {
+    if position is some(at) { is_sole(keys, at) and keys[at] == key }
+  }
+
+  claim every at, item in keys {
+    if item is some(key) and is_sole(keys, at) { result.get(key) == some(some(at)) }
+  }
+
   var positions = Map<K, Size?>()
   for at, item in keys {
+    invariant every key, position in positions {
+      match position {
+        some(sole) => is_sole(keys[..at], sole) and keys[sole] == key
+        none => any first in 0..at {
+          any second in first + 1..at { keys[first] == key and keys[second] == key }
+        }
+      }
+    }
+
+    invariant every seen in 0..at {
+      if keys[seen] is some(key) { positions.has(key) }
+    }
+
     if item is some(key) {
       positions[key] = if positions.has(key) { none } else { at }
     }
