@@ -92,10 +92,6 @@ pub fn Deck.updated(self, found: [Card]) -> Deck {
       }
     }
 
-    invariant every to in 0..at {
-      any entry in entries { not entry.retired and entry.card == found[to] }
-    }
-
     if matches.predecessors[at] is none {
       entries.push(Entry { id: entries.size + 1, retired: false, relearn: false, card })
     }

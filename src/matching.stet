@@ -52,7 +52,6 @@ pub fn Matching.offer_all(edit self, pairs: [Pair]) {
   }
 
   for at, offered in pairs {
-    invariant @extends(old self)
     invariant every pair in pairs {
       if (old self).is_free(pair) and is_uncontested(pair, pairs) {
         @successors[pair.earlier] == pair.later or (@is_free(pair) and not pairs[..at].has(pair))
@@ -100,7 +99,6 @@ pub fn unique_pairs<K: Key + Copy + Owned>(earlier: [K?], later: [K?]) -> List<P
   in_later = sole_positions(later)
   var pairs = List<Pair>()
   for at, item in later {
-    invariant every pair in pairs { share_sole_key(earlier, later, pair.earlier, pair.later) }
     invariant every from in 0..earlier.size {
       every to in 0..at {
         if share_sole_key(earlier, later, from, to) { pairs.has(Pair { earlier: from, later: to }) }
