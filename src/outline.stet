@@ -120,15 +120,15 @@ fn Reader.add_item(edit self, line: Line, text: Str) {
 }
 
 fn Reader.add_prose(edit self, line: Line) {
-  is_table_row = not @in_math and line.text.starts_with("|") and line.text.ends_with("|")
-  if @open is not none and not is_table_row {
+  stands_alone = not @in_math and (is_table_row(line.text) or is_callout_title(line))
+  if @open is not none and not stands_alone {
     @blocks[@blocks.size - 1].text.add("\n{line.text}")
     return
   }
 
   close_from(edit @items, line.indent)
   _ = @add_block(line.number, line.text)
-  @open = if is_table_row { none } else { :paragraph }
+  @open = if stands_alone { none } else { :paragraph }
 }
 
 fn Reader.add_block(edit self, line: Int, text: Str) -> Size {
@@ -183,6 +183,11 @@ fn after_marker(text: Str, marker_size: Int) -> Str? {
   if text.get(marker_size) is some(next) and not next.is_space() { return none }
   text[marker_size..].trim_start()
 }
+
+fn is_table_row(text: Str) -> Bool { text.starts_with("|") and text.ends_with("|") }
+
+// The first line of a quote such as "> [!note] Title".
+fn is_callout_title(line: Line) -> Bool { line.quote_depth > 0 and line.text.starts_with("[!") }
 
 fn opens_math(text: Str) -> Bool {
   text.count("$$") % 2 == 1 and (text.starts_with("$$") or text.ends_with("$$"))

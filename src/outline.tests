@@ -44,6 +44,10 @@ test "quotes, rules and table rows end a paragraph" {
   expect sketch("a\n| b |\n| c |\nd") == ["1 a", "2 | b |", "3 | c |", "4 d"]
 }
 
+test "a callout's title isn't part of the card below it" {
+  expect sketch("> [!note] Title\n> a") == ["1 [!note] Title", "2 a"]
+}
+
 test "code, comments and front matter are left out" {
   expect sketch("---\ntitle: x\n---\na") == ["4 a"]
   expect sketch("---\n\na\n\n---\nb") == ["3 a", "6 b"]
