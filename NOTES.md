@@ -18,3 +18,32 @@
 4. The context that's added to a card never contains what the card hides.
 5. Every card that I marked is in the deck, once.
 6. My notes are never changed, and a run that fails or is interrupted never damages my deck.
+
+## Other rules
+Reading notes:
+- Notes are the .md, .markdown and .txt files anywhere below the folder. Hidden files and folders are
+  skipped, and links are skipped with a warning.
+- If a note can't be read or isn't UTF-8, the run fails, since skipping it would retire its cards.
+- A mark that makes no card, such as an unclosed `{{`, gets a warning, and the run still succeeds.
+- Only a card's first `::` or `:::` splits it. If it has hidden phrases too, they make further cards.
+- A phrase that's marked twice in a paragraph makes one card. Where it's left unmarked, it's shown.
+- Spacing, wrapping, list markers and checkboxes aren't part of the wording. Other Markdown is kept.
+- Indented text is never code, since outlines are indented too. Each row of a table is read alone.
+
+Context:
+- A word is masked if it has the answer anywhere in it, so the answer "no" masks "Notes".
+- A parent that's a question or a definition lends only its left side.
+- The deck's `place` and the CSV's `source` say where a card is. They aren't context, and aren't masked.
+
+Identity:
+- A card's wording is its question and its answer. Its place is its file and its parents' titles. So a
+  renamed heading moves the cards below it, and a new line number doesn't.
+- Cards are matched in this order: unique wording; the same wording in the same place; the same
+  question in the same place; the same wording elsewhere; a retired card's exact wording; a question
+  that no other card asks; and likeness, which has to be closer for a card that has also moved.
+- Any change to an answer's wording calls for relearning, even to its case or its punctuation.
+
+The deck:
+- A file that isn't a deck, or whose cards have been removed from the middle or renumbered by hand, is
+  refused and left alone.
+- A deck inside the notes folder can't have a note's extension.
