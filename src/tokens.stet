@@ -85,7 +85,7 @@ fn phrase_at(text: Str, at: Size) -> Found? {
 
 // Returns the position after one byte, or after all of an escape, some code or some math, since
 // nothing in those is a mark.
-fn step_over(text: Str, at: Size) -> Size {
+pub fn step_over(text: Str, at: Size) -> Size {
   match text[at] {
     '\\' if text.get(at + 1) is some('\\' | '`' | '$' | '{' | '}') => at + 2
     '`' => code_end(text, at)
