@@ -2,9 +2,22 @@
 import text_search
 import unicode
 import ./marks { gap }
+import ./markup { Word, visible }
 
 const between_parents = " > "
-const punctuation: List<Char> = " .,;:!?'\"()“”‘。".char_list()
+const punctuation: List<Char> = " .,;:!?'\"()“”‘。|".char_list()
+
+// A card may be shown as plain text or as Markdown, so each side is looked at in both ways.
+pub spec fn gives_away(context: Str, answer: Str) -> Bool {
+  spells(context, answer)
+    or spells(context, visible(answer))
+    or spells(visible(context), answer)
+    or spells(visible(context), visible(answer))
+}
+
+spec fn spells(text: Str, phrase: Str) -> Bool {
+  not phrase.is_empty() and (text.contains(phrase) or loose(text).contains(giveaway(phrase)))
+}
 
 // Joins the parents' titles, outermost first, with a gap for each word that shows the answer.
 pub fn safe_context(parents: [Text], answer: Str) -> Text {
@@ -12,20 +25,43 @@ pub fn safe_context(parents: [Text], answer: Str) -> Text {
 
   // The context never contains the answer, either as it's written or in another spelling.
   claim result.is_empty() or not result.contains(answer)
-  claim result.is_empty() or not loose(result).contains(giveaway(answer))
+  claim result.is_empty() or not gives_away(result, answer)
 
-  secret = giveaway(answer)
-  titles =
-    parents.map(title => mask(title, answer, secret)).filter(title => title != gap and title != "")
+  secrets = secrets_of(answer)
+  titles = parents.map(title => mask(title, secrets)).filter(title => title != gap and title != "")
 
   // The answer may still run across two titles, or be part of a gap. Then outer titles are dropped.
   for first in 0..titles.size {
     context = titles[first..].join(between_parents)
-    if not context.contains(answer) and not loose(context).contains(secret) { return context }
+    if not secrets.any(secret => secret.is_shown_by(context)) { return context }
   }
 
   ""
 }
+
+// The answer as it's written or as it's displayed, and the looser spelling that gives that away.
+type Secret { exact: Text, giveaway: Text }
+
+fn secrets_of(answer: Str) -> List<Secret> {
+  var secrets: List<Secret> = [Secret { exact: answer, giveaway: giveaway(answer) }]
+  seen = visible(answer)
+  if seen != answer and not seen.is_empty() {
+    secrets.push(Secret { exact: seen, giveaway: giveaway(seen) })
+  }
+
+  secrets
+}
+
+fn Secret.is_in(self, text: Str) -> Bool {
+  text.contains(@exact) or loose(text).contains(@giveaway)
+}
+
+fn Secret.is_displayed_by(self, text: Str) -> Bool {
+  seen = visible(text)
+  seen != text and @is_in(seen)
+}
+
+fn Secret.is_shown_by(self, text: Str) -> Bool { @is_in(text) or @is_displayed_by(text) }
 
 // What a context mustn't show of an answer. "Mitochondria." is given away without its full stop.
 fn giveaway(answer: Str) -> Text {
@@ -49,13 +85,33 @@ pub fn loose(text: Str) -> Text {
   unicode.words(plain).join(" ")
 }
 
+// What's displayed goes first, since a gap in the plain text may break up a link or a tag.
+fn mask(title: Str, secrets: [Secret]) -> Text {
+  var masked: Text = title
+  for secret in secrets {
+    if secret.is_displayed_by(masked) { masked = mask_words(markup.words(masked), secret) }
+  }
+
+  for secret in secrets {
+    if secret.is_in(masked) {
+      plain = unicode.words(masked).map(word => Word { written: word, seen: word })
+      masked = mask_words(plain, secret)
+    }
+  }
+
+  masked
+}
+
 // Whole words are masked, since "Introduct[...]" would tell that the answer is "ion".
-fn mask(title: Str, answer: Str, secret: Str) -> Text {
-  if not title.contains(answer) and not loose(title).contains(secret) { return title }
-  words = unicode.words(title)
+fn mask_words(words: [Word], secret: Secret) -> Text {
   var shown = List<Str>()
-  for at, shows_secret in words_showing(words, secret) {
-    word = if shows_secret or words[at].contains(answer) { gap } else { words[at] }
+  for at, shows_secret in words_showing(words, secret.giveaway) {
+    word = if shows_secret or words[at].seen.contains(secret.exact) {
+      gap
+    } else {
+      words[at].written
+    }
+
     if word != gap or shown.last() != gap { shown.push(word) }
   }
 
@@ -63,10 +119,10 @@ fn mask(title: Str, answer: Str, secret: Str) -> Text {
 }
 
 // Says for each word whether it has a part in spelling the secret.
-fn words_showing(words: [Str], secret: Str) -> List<Bool> {
+fn words_showing(words: [Word], secret: Str) -> List<Bool> {
   var spelled = "", word_at = List<Size>()  // `word_at` has the word for each byte of `spelled`
   for at, word in words {
-    spelling = loose(word)
+    spelling = loose(word.seen)
     if not spelling.is_empty() { spelled.add("{spelling} ") }
     word_at.grow_to(spelled.size, at)
   }

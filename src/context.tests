@@ -27,6 +27,31 @@ test "another spelling gives the answer away too" {
   expect safe_context([title], answer) == "On [...]"
 }
 
+test "Markdown that a reader doesn't see hides nothing" {
+  (title, answer) = each(
+    ("The [Krebs](krebs.md) cycle", "Krebs cycle"),
+    ("The Hippocampus", "==hippocampus=="),
+    ("The Hippocampus", "[hippocampus](h.md)"),
+    ("The Hippocampus", "hippocampus <!-- check this -->"),
+    ("The Hippocampus", "hippocampus ^a1b2"),
+    ("The Hippocampus", "hippocampus |"),  // from the table row "| Where? :: hippocampus |"
+    ("The Krebs<br>cycle", "Krebs&nbsp;cycle"),
+    ("The CO<sub>2</sub>", "CO~2~"),
+    ("The &ast;", `\*`),
+  )
+  expect safe_context([title], answer) == "The [...]"
+}
+
+test "the answer isn't in a link's address either, since the context may be shown as plain text" {
+  expect safe_context(["See [this](hippocampus.md)"], "==Hippocampus==") == "See [...]"
+}
+
+test "Markdown that gives nothing away stays, even if the answer is nothing but Markdown" {
+  expect safe_context(["10^6 [Krebs](k.md) cycles in [yeast](y.md)"], "Krebs cycle")
+    == "10^6 [...] in [yeast](y.md)"
+  expect safe_context(["HTML", "The <br> tag"], "<br>") == "HTML > The [...] tag"
+}
+
 test "an answer of symbols masks only those symbols" {
   expect safe_context(["Classes in C++"], "C++") == "Classes in [...]"
   expect safe_context(["Regex", "The ? sign"], "?") == "Regex > The [...] sign"
@@ -60,4 +85,86 @@ test "the context never has the answer in it, in any case" (
   if answer.is_empty() { return }
   context = safe_context(parents.map(title => spell(title)), answer)
   expect not context.lower_ascii().contains(answer.lower_ascii())
+}
+
+// The test below starts from the words that a reader sees, and dresses them in Markdown. So it
+// knows what has to be masked without asking the code. A stem is in each spelling of its word.
+table Term | stem: Str | spellings: [Str; 3] {
+  krebs    | "rebs"    | ["krebs", "Krebs", "&#75;rebs"]
+  cycle    | "ycle"    | ["cycle", "Çycle", "**c**ycle"]
+  yeast    | "east"    | ["yeast", "Yeast", "<b>Y</b>east"]
+}
+
+table Dress   | opener: Str          | closer: Str {
+  bare        | ""                   | ""
+  bold        | "**"                 | "**"
+  italic      | "_"                  | "_"
+  highlight   | "=="                 | "=="
+  struck      | "~~"                 | "~~"
+  link        | "["                  | "](a.md)"
+  titled_link | "["                  | `](https://a.org/b_(c) "d e")`
+  reference   | "["                  | "][1]"
+  image       | "!["                 | "](a.png)"
+  wiki_link   | "[["                 | "]]"
+  wiki_label  | "[[a b|"             | "]]"
+  tag         | `<span class="a b">` | "</span>"
+  attribute   | "["                  | `]{.mark}`
+  footnote    | ""                   | "[^1]"
+  comment     | ""                   | " <!-- a b -->"
+}
+
+type Spelling = Int where 0 <= it < 3
+type Spelled { term: Term, spelling: Spelling }
+type Span { dress: Dress, first: Spelled, second: Spelled? }
+
+fn Span.words(self) -> List<Spelled> {
+  if @second is some(second) { [@first, second] } else { [@first] }
+}
+
+fn written(spans: [Span]) -> Text {
+  parts = spans.map(span => {
+    words = span.words().map(word => word.term.spellings[word.spelling]).join(" ")
+    "{span.dress.opener}{words}{span.dress.closer}"
+  })
+
+  parts.join(" ")
+}
+
+fn terms(spans: [Span]) -> List<Term> {
+  spans.flat_map(span => span.words()).map(word => word.term)
+}
+
+// Lists the terms that a context still has, with none for each run of gaps.
+fn terms_left(context: Str) -> List<Term?> {
+  var left = List<Term?>()
+  for word in context.words() {
+    if word == gap and left.last() != some(none) { left.push(none) }
+    for term in Term.all {
+      if word.contains(term.stem) { left.push(term) }
+    }
+  }
+
+  left
+}
+
+test "just the words that show the answer are masked, however either is dressed" (
+  title: List<Span>,
+  first: Span,
+  second: Span?,
+) {
+  answer: List<Span> = if second is some(span) { [first, span] } else { [first] }
+  secret = terms(answer)
+  seen = terms(title)
+  starts = List.filled_by(seen.size, at => seen[at..].first_items(secret.size) == secret)
+  var expected = List<Term?>()
+  for at, term in seen {
+    if not starts[..=at].last_items(secret.size).has(true) {
+      expected.push(term)
+    } else if expected.last() != some(none) {
+      expected.push(none)
+    }
+  }
+
+  context = safe_context(["On {written(title)}".trim()], written(answer))
+  expect context.starts_with("On") and terms_left(context) == expected
 }

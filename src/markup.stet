@@ -1,7 +1,7 @@
 // Works out what a reader sees of some Markdown once it's displayed.
 import html
 import unicode
-import ./tokens { step_over }
+import ./tokens { step_over, tidy }
 
 // A space in code, in math or in a link's address doesn't end a word.
 pub data Word { written: Text, seen: Text }
@@ -10,15 +10,16 @@ pub data Word { written: Text, seen: Text }
 type Markup { seen: Text = "", end: Size }
 
 const markup_starts = ascii_set(`\&<%![]{=~^`)
+const wiki_target_ends = ascii_set("[]|")
 const name_bytes = ascii_set_where(byte => byte is 'a'..='z' | 'A'..='Z' | '0'..='9' | '-')
 
 // Square brackets, backticks and the marks of emphasis stay, since `context.loose` ignores them.
 pub fn visible(text: Str) -> Text {
   if text.find_in(markup_starts) is none { return text }
-  words(text).map(word => copy word.seen).filter(seen => not seen.is_empty()).join(" ")
+  tidy(words(text).map(word => copy word.seen).join(" "))
 }
 
-// Splits text that's been through `tokens.tidy`.
+// Splits text that's been through `tidy`.
 pub fn words(text: Str) -> List<Word> {
   var found = List<Word>(), seen = "", word_start = 0, plain_start = 0, at = 0
   while at <= text.size {
@@ -92,8 +93,9 @@ fn tag_at(text: Str, at: Size) -> Markup? {
 
 // Only the label of [[target|label]] is displayed.
 fn wiki_target_at(text: Str, at: Size) -> Markup? {
-  link = text[at..try end_of("]]", text, at)]
-  Markup { seen: "[[", end: at + 1 + try link.find('|') }
+  bar = at + 2 + try text[at + 2..].find_in(wiki_target_ends)
+  if text[bar] != '|' or not text[bar..].contains("]]") { return none }
+  Markup { seen: "[[", end: bar + 1 }
 }
 
 // What follows a link's label: (an address), whose parentheses may nest, or [a reference].

@@ -11,6 +11,7 @@ test "a link shows only its label" {
   expect visible("In {link}, (mostly)") == "In [the cell], (mostly)"
   expect visible("In [[cells#Parts|the cell]], [[ATP]][[ADP]] | x")
     == "In [[the cell]], [[ATP]][[ADP]] | x"
+  expect visible("[[half [...] [[a|b]]") == "[[half [...] [[b]]"  // A gap has cut the first link.
 }
 
 test visible {
