@@ -45,6 +45,21 @@ pub fn Deck.updated(self, found: [Card]) -> Deck {
   // No id is dropped, so none is free to be used again.
   claim result.entries.size >= @entries.size
 
+  // A retired card's id only ever goes to a card with its very wording.
+  claim every at, was in @entries {
+    if was.retired { identity.same_wording(result.entries[at].card, was.card) }
+  }
+
+  // An active card's id only goes to a card that asks the same question, or that's much like it.
+  claim every at, was in @entries {
+    result.entries[at].retired or identity.may_succeed(was, result.entries[at].card)
+  }
+
+  // A retired card is kept as it was last seen, so that it can be restored.
+  claim every at, was in @entries {
+    if result.entries[at].retired { result.entries[at] == Entry { ..was, retired: true } }
+  }
+
   // An unchanged card with unique wording keeps its id, wherever it is now.
   claim every from in 0..@entries.size {
     every to in 0..found.size {

@@ -102,9 +102,18 @@ fn expect_rules(before: Deck, found: [Card], now: Deck) {
     expect is_active.count(other => other == card) == found.count(other => other == card)
   }
 
+  added = now.entries[before.entries.size..].map(entry => entry.card)
   for at, was in before.entries {
     entry = now.entries[at]
     expect entry.id == was.id
+    if was.retired { expect copies(was.card, [entry.card]) == 1 }
+    if entry.retired {
+      expect entry.card == was.card and entry.relearn == was.relearn
+    }
+
+    // A card that comes back gets its old id rather than a new one.
+    if entry.retired { expect copies(was.card, added) == 0 }
+
     if entry.card.answer != was.card.answer or was.relearn { expect entry.relearn }
     if not was.retired and copies(was.card, was_active) == 1 and copies(was.card, found) == 1 {
       expect not entry.retired and copies(was.card, [entry.card]) == 1
@@ -130,5 +139,66 @@ test "the rules hold through any history of the notes" (history: List<List<Jotti
     expect_rules(deck, found, next)
     expect next.updated(found) == next  // Running again changes nothing.
     deck = next
+  }
+}
+
+// These have nothing to do with each other, so the test knows which cards are one card.
+table Topic | questions: [Str; 2]                                         | answers: [Str; 2] {
+  bats      | ["Do bats lay eggs?", "Do any bats lay eggs?"]              | ["no", "no!"]
+  trial     | ["Was the trial randomized?", "Was this trial randomized?"] | ["no", "No"]
+  light     | ["What is the speed of light?", "What's the speed of light?"] | ["c", "c."]
+}
+
+type Variant = Int where 0 <= it < 2
+type Version { file: File, question: Variant, answer: Variant }
+type Followed { topic: Topic, version: Version, retired: Bool = false, relearn: Bool = false }
+
+fn Followed.card(self) -> Card {
+  Card {
+    kind: :question,
+    context: "",
+    question: @topic.questions[@version.question],
+    answer: @topic.answers[@version.answer],
+    place: Place { file: @version.file.name, parents: [] },
+    line: 1,
+  }
+}
+
+// Says which of the model's cards this version of a topic is, by the order in NOTES.md.
+fn earlier_self(model: [Followed], topic: Topic, now: Version) -> Size? {
+  active = model.find_where(was => was.topic == topic and not was.retired)
+  if active is some(at) and model[at].version.question == now.question {
+    if model[at].version.answer == now.answer or model[at].version.file == now.file { return at }
+  }
+
+  model.find_where(was => was.topic == topic and was.version == now)
+    else model.find_where(
+      was => was.topic == topic and Version { ..was.version, file: now.file } == now
+    )
+    else active
+}
+
+test "each id stays with its own topic, as cards come, go, move and change" (
+  history: List<[Version?; 3]>,
+) {
+  var deck = Deck(), model = List<Followed>()
+  for versions in history {
+    var next = model.map(was => Followed { ..was, retired: true }), found = List<Card>()
+    for at, topic in Topic.all {
+      version = versions[at] else continue
+      now = Followed { topic, version }
+      found.push(now.card())
+      if earlier_self(model, topic, version) is some(index) {
+        relearn = model[index].relearn or model[index].version.answer != version.answer
+        next[index] = Followed { ..now, relearn }
+      } else {
+        next.push(now)
+      }
+    }
+
+    model = next
+    deck = deck.updated(found)
+    expect deck.entries.map(entry => (entry.card, entry.retired, entry.relearn))
+      == model.map(each => (each.card(), each.retired, each.relearn))
   }
 }

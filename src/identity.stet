@@ -7,7 +7,9 @@ import ./matching { Matching, Pair, ordered_pairs, unique_pairs }
 // Which of the deck's cards a step looks at.
 type Pool = active | retired
 
-spec fn same_wording(a: Card, b: Card) -> Bool { a.question == b.question and a.answer == b.answer }
+pub spec fn same_wording(a: Card, b: Card) -> Bool {
+  a.question == b.question and a.answer == b.answer
+}
 
 // Says that known[from] is active and is worded like found[to], and that no other active card and
 // no other card in the notes is worded like them.
@@ -22,9 +24,24 @@ pub spec fn is_unchanged_and_unique(known: [Entry], from: Int, found: [Card], to
     and (every at, card in found { at == to or not same_wording(card, found[to]) })
 }
 
+// Says that a card in the notes has grounds to take over an entry's id.
+pub spec fn may_succeed(entry: Entry, card: Card) -> Bool {
+  if entry.retired { return same_wording(entry.card, card) }
+  entry.card.question == card.question or likeness.are_alike(entry.card, card)
+}
+
+spec fn is_well_founded(matches: Matching, known: [Entry], found: [Card]) -> Bool {
+  matches.successors.size == known.size
+    and matches.predecessors.size == found.size
+    and every from, successor in matches.successors {
+      if successor is some(to) { may_succeed(known[from], found[to]) }
+    }
+}
+
 // The surest evidence goes first, and each step only sees the cards that are left.
 pub fn identify(known: [Entry], found: [Card]) -> Matching {
   claim result.successors.size == known.size and result.predecessors.size == found.size
+  claim is_well_founded(result, known, found)
   claim every from in 0..known.size {
     every to in 0..found.size {
       if is_unchanged_and_unique(known, from, found, to) { result.successors[from] == to }
@@ -45,14 +62,15 @@ pub fn identify(known: [Entry], found: [Card]) -> Matching {
 
 fn pair_the_rest(edit matches: Matching, known: [Entry], found: [Card]) {
   claim matches.extends(old matches)
+  claim if is_well_founded(old matches, known, found) { is_well_founded(matches, known, found) }
 
   // Copies of a card are told apart by where they are. A question that's still in its place is
   // taken for corrected before it's taken for a copy that has moved in.
-  pair_in_order(edit matches, known, found, :active, card => (wording(card), card.place))
+  pair_in_order(edit matches, known, found, :active, card => card.place)
   pair_if_unique(edit matches, known, found, card => (card.question, card.place))
   pair_copies(edit matches, known, found, :active)
 
-  pair_in_order(edit matches, known, found, :retired, card => (wording(card), card.place))
+  pair_in_order(edit matches, known, found, :retired, card => card.place)
   pair_copies(edit matches, known, found, :retired)
 
   // A question that no other card asks is the same card, even with a new answer in a new place.
@@ -73,20 +91,25 @@ fn wording(card: Card) -> (Text, Text) { (card.question, card.answer) }
 
 // Pairs cards with the same wording: in a renamed note, then within a note, then anywhere.
 fn pair_copies(edit matches: Matching, known: [Entry], found: [Card], pool: Pool) {
-  pair_in_order(edit matches, known, found, pool, card => (wording(card), card.place.parents))
-  pair_in_order(edit matches, known, found, pool, card => (wording(card), card.place.file))
-  pair_in_order(edit matches, known, found, pool, wording)
+  pair_in_order(edit matches, known, found, pool, card => card.place.parents)
+  pair_in_order(edit matches, known, found, pool, card => card.place.file)
+  pair_in_order(edit matches, known, found, pool, _ => true)
 }
 
+// Pairs cards that have the same wording, and that agree on `detail` too.
 fn pair_in_order<K: Key + Copy + Owned>(
   edit matches: Matching,
   known: [Entry],
   found: [Card],
   pool: Pool,
-  key: fn(Card) -> K,
+  detail: fn(Card) -> K,
 ) {
-  pairs = ordered_pairs(known_left(matches, known, pool, key), found_left(matches, found, key))
-  matches.offer_all(pairs)
+  claim matches.extends(old matches)
+  claim if is_well_founded(old matches, known, found) { is_well_founded(matches, known, found) }
+
+  earlier = known_left(matches, known, pool, card => (wording(card), detail(card)))
+  later = found_left(matches, found, card => (wording(card), detail(card)))
+  matches.offer_all(ordered_pairs(earlier, later))
 }
 
 fn pair_if_unique<K: Key + Copy + Owned>(

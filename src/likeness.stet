@@ -35,15 +35,31 @@ type Clue = word(Text) | answer(Text) | place(Place) | anything
 
 type Scored { pair: Pair, score: Int }
 
+pub spec fn are_alike(earlier: Card, later: Card) -> Bool {
+  score(profile_of(earlier), profile_of(later)) is not none
+}
+
+spec fn is_alike_pair(pair: Pair, earlier: [Card?], later: [Card?]) -> Bool {
+  earlier.get(pair.earlier) is some(some(was))
+    and later.get(pair.later) is some(some(now))
+    and are_alike(was, now)
+}
+
 // Returns the pairs that may be one card, the likeliest first. A card may be in several.
 pub fn likely_pairs(earlier: [Card?], later: [Card?]) -> List<Pair> {
+  claim every pair in result { is_alike_pair(pair, earlier, later) }
+
   if earlier.all(card => card is none) or later.all(card => card is none) { return [] }
   profiles = earlier.map(card => card.map(profile_of))
   index = index_by_clue(profiles)
   var scored = List<Scored>()
   for at, item in later {
+    invariant every each in scored { is_alike_pair(each.pair, earlier, later) }
+
     profile = profile_of(item else continue)
     for candidate in candidates(index, profile.clues) {
+      invariant every each in scored { is_alike_pair(each.pair, earlier, later) }
+
       other = profiles[candidate] else panic("only cards with a profile are in the index")
       if score(other, profile) is some(points) {
         scored.push(Scored { pair: Pair { earlier: candidate, later: at }, score: points })

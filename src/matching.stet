@@ -44,6 +44,13 @@ pub fn Matching.offer(edit self, pair: Pair) {
 pub fn Matching.offer_all(edit self, pairs: [Pair]) {
   claim @extends(old self)
 
+  // No pair is made that wasn't offered.
+  claim every earlier, successor in @successors {
+    if successor is some(later) and (old self).successors[earlier] is none {
+      pairs.has(Pair { earlier, later })
+    }
+  }
+
   // Every pair is made, unless something else has taken or asked for one of its items.
   claim every pair in pairs {
     if (old self).is_free(pair) and is_uncontested(pair, pairs) {
@@ -149,12 +156,27 @@ fn sole_positions<K: Key + Copy + Owned>(keys: [K?]) -> Map<K, Size?> {
 
 // Pairs the first items that share a key, then the second ones, and so on.
 pub fn ordered_pairs<K: Key + Copy + Owned>(earlier: [K?], later: [K?]) -> List<Pair> {
+  claim every pair in result {
+    pair.earlier < earlier.size
+      and pair.later < later.size
+      and earlier[pair.earlier] is not none
+      and earlier[pair.earlier] == later[pair.later]
+  }
+
   var waiting = Map<K, List<Size>>(), pairs = List<Pair>()
   for at, item in reverse earlier {
+    invariant every key, stack in waiting {
+      every partner in stack { partner < earlier.size and earlier[partner] == key }
+    }
+
     if item is some(key) { waiting.get_or_insert(key, []).push(at) }
   }
 
   for at, item in later {
+    invariant every key, stack in waiting {
+      every partner in stack { partner < earlier.size and earlier[partner] == key }
+    }
+
     if item is some(key) and edit waiting.get(key) is some(stack) and stack.pop() is some(partner) {
       pairs.push(Pair { earlier: partner, later: at })
     }
