@@ -2,6 +2,9 @@
 import json { Json }
 import ./cards { Card, Place }
 import ./identity
+import ./matching { Matching }
+
+part proofs/deck
 
 pub data Entry {
   id: Int,
@@ -38,6 +41,10 @@ pub fn Deck.count_to_relearn(self) -> Int {
 pub fn Deck.mark_relearned(edit self, id: Int) {
   if not (1 <= id <= @entries.size) { fail NoSuchCard { id } }
   @entries[id - 1].relearn = false
+}
+
+spec fn copies_in(entries: [Entry], card: Card) -> Int {
+  entries.count(entry => not entry.retired and entry.card == card)
 }
 
 // Returns the deck for notes that now hold the cards in `found`.
@@ -90,10 +97,21 @@ pub fn Deck.updated(self, found: [Card]) -> Deck {
 
   claim every entry in result.entries { entry.retired or found.has(entry.card) }
 
+  // Each is there just as often as it's in the notes, so none is doubled and no copy is lost.
+  claim every card: Card {
+    copies_in(result.entries, card) == found.count(each => each == card)
+  }
+
   matches = identity.identify(@entries, found)
   outdated = outdated_prompts(@entries, found)
   var entries = List<Entry>()
+  proof counts_line_up(matches, found)
   for at, entry in @entries {
+    invariant every card: Card {
+      copies_in(entries, card) == copies_matched(matches, found, at, card)
+    }
+
+    proof next_matched(matches, found, at)
     entries.push(match matches.successors[at] {
       some(successor) => entry.revised(found[successor], outdated)
       none => Entry { ..entry, retired: true }
@@ -107,6 +125,11 @@ pub fn Deck.updated(self, found: [Card]) -> Deck {
       }
     }
 
+    invariant every each: Card {
+      copies_in(entries, each) == copies_placed(matches, found, at, each)
+    }
+
+    proof next_placed(matches, found, at)
     if matches.predecessors[at] is none {
       entries.push(Entry { id: entries.size + 1, retired: false, relearn: false, card })
     }
