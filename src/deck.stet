@@ -38,9 +38,23 @@ pub fn Deck.count_to_relearn(self) -> Int {
   @entries.count(entry => entry.relearn and not entry.retired)
 }
 
-pub fn Deck.mark_relearned(edit self, id: Int) {
-  if not (1 <= id <= @entries.size) { fail NoSuchCard { id } }
-  @entries[id - 1].relearn = false
+// Says that the cards with these ids have lost their marks, and that nothing else has changed.
+pub spec fn clears_just(ids: [Int], was: Deck, now: Deck) -> Bool {
+  now.entries.size == was.entries.size and every at, entry in was.entries {
+    now.entries[at] == Entry { ..entry, relearn: entry.relearn and not ids.has(entry.id) }
+  }
+}
+
+pub fn Deck.mark_relearned(edit self, ids: [Int]) {
+  // It's refused just when an id isn't in the deck, and then no mark is cleared.
+  claim succeeds == every id in ids {
+    any entry in old @entries { entry.id == id }
+  }
+
+  claim if succeeds { clears_just(ids, old self, self) } else { self == old self }
+
+  if ids.first_where(id => not (1 <= id <= @entries.size)) is some(id) { fail NoSuchCard { id } }
+  for id in ids { @entries[id - 1].relearn = false }
 }
 
 spec fn copies_in(entries: [Entry], card: Card) -> Int {
@@ -83,11 +97,17 @@ pub fn Deck.updated(self, found: [Card]) -> Deck {
     }
   }
 
-  // A card that's just as it was gets no new mark.
+  // A card that has kept its wording and its place gets no new mark, and nor does a new card.
   claim every at, was in @entries {
-    if not was.retired and result.entries[at].card == was.card {
+    if not was.retired
+        and identity.same_wording(result.entries[at].card, was.card)
+        and result.entries[at].card.place == was.card.place {
       result.entries[at].relearn == was.relearn
     }
+  }
+
+  claim every at in @entries.size..result.entries.size {
+    not result.entries[at].relearn and not result.entries[at].retired
   }
 
   // The active cards are the ones in the notes.

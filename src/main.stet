@@ -100,10 +100,15 @@ fn refresh(saved: [u8]?, folder: Path) -> Outcome {
 }
 
 fn relearned(ids: [Int], path: Path) -> Text {
+  // What's saved is the deck that was read, less the marks that she named.
+  claim before Deck.encode(now) {
+    last deck.decode returned was and deck.clears_just(ids, was, now)
+  }
+
   var left = 0
   io.update(path, saved => {
     var current = deck.decode(saved else fail io.error(path, :missing))
-    for id in ids { current.mark_relearned(id) }
+    current.mark_relearned(ids)
     left = current.count_to_relearn()
     current.encode()
   })

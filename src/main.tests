@@ -105,6 +105,18 @@ test "a mark is cleared only for the cards that she names, and stays cleared" wi
   })
 }
 
+test "clearing marks changes nothing else in the saved deck" with scenarios {
+  with_edited_notes(() => {
+    write_file("notes/lab/log.TXT", "osmosis ::: diffusion of a solvent\n")
+    expect run_command(update_command).stdout.ends_with("; 2 to relearn\n")
+    saved = read_file("deck.json") else panic("the update saved a deck")
+    expect run_command("relearned 1 2 4 --deck deck.json").exit_code == 1
+    expect read_file("deck.json") == saved
+    expect run_command("relearned 1 3 1 --deck deck.json").stdout == "1 card left to relearn\n"
+    expect read_file("deck.json") == saved.replace_first(`"relearn": true`, `"relearn": false`)
+  })
+}
+
 test "export prints the saved deck" with scenarios {
   with_edited_notes(() => {
     stdout = """
@@ -121,6 +133,13 @@ test "export prints the saved deck" with scenarios {
 
 test "whatever fails, the deck is the old one or the new one" with scenarios {
   with_edited_notes(() => check_all_or_nothing(update_command))
+}
+
+test "so it is when a mark is cleared" with scenarios {
+  with_edited_notes(() => {
+    expect run_command(update_command).stdout.ends_with("; 1 to relearn\n")
+    check_all_or_nothing("relearned 1 --deck deck.json")
+  })
 }
 
 table Concurrent | arguments: Str {
