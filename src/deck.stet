@@ -34,6 +34,18 @@ pub fn decode(saved: [u8]) -> Deck {
 
 pub fn Deck.encode(self) -> List<u8> { concat([json.pretty(json.encode(self)), "\n"]) }
 
+// Any deck that's saved reads back the same.
+pub proof fn reads_back(deck: Deck) {
+  claim decode(deck.encode()) == deck
+
+  spec written = json.encode(deck)
+  prove json.spells(written, deck)
+  prove deck.encode() == json.pretty(written).bytes + "\n".bytes
+  prove json.means_as_saved(deck.encode(), deck)
+  prove is_utf8(deck.encode())
+  prove json.unmarked(deck.encode()) == deck.encode()
+}
+
 pub fn Deck.count_to_relearn(self) -> Int {
   @entries.count(entry => entry.relearn and not entry.retired)
 }

@@ -28,6 +28,16 @@ const saved = """
 
 test "a saved deck reads back the same" { expect decode(saved).encode() == saved.bytes }
 
+test "so does a deck with any text in it, and every kind of card" (
+  earlier: List<Card>,
+  later: List<Card>,
+) {
+  // The notes never give a card a blank side.
+  found = later.filter(card => not card.question.is_empty() and not card.answer.is_empty())
+  deck = Deck().updated(earlier).updated(found)
+  expect decode(deck.encode()) == deck
+}
+
 test "what isn't a deck is refused" {
   text = each("", `{}`, "# Notes", saved.first_bytes(90), saved.replace(`"id": 1`, `"id": 2`))
   expect decode(text) fails NotADeck { .. }
