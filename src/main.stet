@@ -37,6 +37,9 @@ data Refused { why: Text }
 const exit_failed: u8 = 1
 const exit_output_lost: u8 = 3
 
+// The only way that a file is written is `io.update`, which replaces it whole or not at all.
+claim never uses files except [files.read, io.update]
+
 fn main() -> u8 {
   options = cli.read<Options>("notecards") catch e { return cli.report(e) }
   output = run(options.command) catch e {
@@ -57,6 +60,8 @@ fn main() -> u8 {
 
 // Returns what to print.
 fn run(command: Command) -> Text {
+  claim if command is :export(_) { io.update never called }
+
   match command {
     :update(folder, options) => update(folder.path(), options)
     :export(options) => export.to_csv(deck.decode(io.read(options.deck.path())))
@@ -65,6 +70,11 @@ fn run(command: Command) -> Text {
 }
 
 fn update(folder: Path, options: Update) -> Text {
+  claim if options.dry_run { io.update never called }
+
+  // What's saved is the deck that this run has just brought up to date.
+  claim before Deck.encode(now) { last refresh returned latest and now == latest.deck }
+
   path = options.deck.path()
   if notes.is_note_name(options.deck.text()) and io.is_within(path, folder) {
     fail Refused { why: "the deck would be read as a note, so give it a name such as deck.json" }
@@ -77,6 +87,8 @@ fn update(folder: Path, options: Update) -> Text {
   } else {
     // The notes are read during this run's turn, so a slow run can't save over a later one.
     io.update(path, saved => {
+      claim if succeeds { last Deck.encode returned encoded and result == encoded }
+
       outcome = refresh(saved, folder)
       outcome.deck.encode()
     })
@@ -93,6 +105,19 @@ fn update(folder: Path, options: Update) -> Text {
 type Outcome { deck: Deck = Deck(), report: List<Text> = [], warnings: List<Warning> = [] }
 
 fn refresh(saved: [u8]?, folder: Path) -> Outcome {
+  // It's the saved deck that's updated, so a damaged one is never taken for an empty one.
+  claim before Deck.updated(was, found) {
+    last notes.draw_cards returned drawn
+      and found == drawn.cards
+      and if saved is some(contents) {
+        deck.decode(contents) == was
+      } else {
+        was.entries.is_empty()
+      }
+  }
+
+  claim if succeeds { last Deck.updated returned now and result.deck == now }
+
   before = if saved is some(contents) { deck.decode(contents) } else { Deck() }
   drawn = notes.draw_cards(folder)
   after = before.updated(drawn.cards)
@@ -107,6 +132,8 @@ fn relearned(ids: [Int], path: Path) -> Text {
 
   var left = 0
   io.update(path, saved => {
+    claim if succeeds { last Deck.encode returned encoded and result == encoded }
+
     var current = deck.decode(saved else fail io.error(path, :missing))
     current.mark_relearned(ids)
     left = current.count_to_relearn()
