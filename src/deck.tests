@@ -1,4 +1,4 @@
-import ./samples { draw }
+import ./samples { File, Jotting, card_of, draw }
 
 const saved = """
   \{
@@ -72,28 +72,6 @@ test "cards that trade answers keep their wording's identity, and are both relea
 test "a card isn't relearned for its neighbor's sake" {
   expect after(["a|p :: 1|b|p :: 2", "a|p :: 1\np :: 2"]) == ["1 a p=1", "2 a p=2"]
   expect after(["a|p :: 1\np :: 2", "a|p :: 1"]) == ["1 a p=1", "2 a p=2 retired"]
-}
-
-// With so few words, cards often collide. The longer ones are alike enough to pass for rewordings.
-table Phrase | text: Str {
-  short      | "yes"
-  long       | "the speed of light"
-  longer     | "the speed of light in glass"
-}
-
-type File = a | b
-type Jotting { file: File, has_heading: Bool, question: Phrase, answer: Phrase }
-
-fn card_of(jotting: Jotting) -> Card {
-  parents: List<Text> = if jotting.has_heading { ["Heading"] } else { [] }
-  Card {
-    kind: :question,
-    context: "",
-    question: jotting.question.text,
-    answer: jotting.answer.text,
-    place: Place { file: jotting.file.name, parents },
-    line: 1,
-  }
 }
 
 fn active_cards(deck: Deck) -> List<Card> {

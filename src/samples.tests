@@ -1,5 +1,5 @@
-// Helpers for tests that start from notes.
-import ./cards { Card, Drawn }
+// Helpers for tests that start from notes or from cards.
+import ./cards { Card, Drawn, Place }
 
 // Draws the cards from several notes, written as "a.md|its text|b.md|its text".
 pub fn draw(notes: Str) -> List<Card> {
@@ -9,4 +9,26 @@ pub fn draw(notes: Str) -> List<Card> {
   }
 
   drawn.cards
+}
+
+// With so few words, cards often collide. The longer ones are alike enough to pass for rewordings.
+pub table Phrase | text: Str {
+  short          | "yes"
+  long           | "the speed of light"
+  longer         | "the speed of light in glass"
+}
+
+pub type File = a | b
+pub data Jotting { file: File, has_heading: Bool, question: Phrase, answer: Phrase }
+
+pub fn card_of(jotting: Jotting) -> Card {
+  parents: List<Text> = if jotting.has_heading { ["Heading"] } else { [] }
+  Card {
+    kind: :question,
+    context: "",
+    question: jotting.question.text,
+    answer: jotting.answer.text,
+    place: Place { file: jotting.file.name, parents },
+    line: 1,
+  }
 }
