@@ -1,3 +1,5 @@
+import ./writer { Piece, Style }
+
 fn draw(note: Str) -> Drawn {
   var drawn = Drawn {}
   drawn.add_note("cells.md", note)
@@ -37,4 +39,12 @@ test "warnings say where the mistake is" {
     Warning { file: "cells.md", line: 3, message: marks.Mistake.no_answer.message },
     Warning { file: "cells.md", line: 5, message: unclosed_message },
   ]
+}
+
+test "just the cards that were marked are drawn, each once and with its parents" (
+  pieces: List<Piece>,
+  style: Style,
+) {
+  written = writer.write("cells.md", pieces, style)
+  expect draw(written.text) == Drawn { cards: written.cards }
 }
