@@ -93,7 +93,7 @@ fn Reader.add(edit self, line: Line) {
     @open = none
   } else if heading(line.text) is some((level, title)) {
     @add_heading(line.number, level, title)
-  } else if item_text(line.text, in_paragraph: @open == :paragraph) is some(text) {
+  } else if item_text(line.text, in_paragraph: @is_in_paragraph(line)) is some(text) {
     @add_item(line, text)
   } else if verbatim_opened_by(line.text) is some(kind) {
     @verbatim = Verbatim { line: line.number, kind }
@@ -101,6 +101,11 @@ fn Reader.add(edit self, line: Line) {
   } else {
     @add_prose(line)
   }
+}
+
+// A line that's back at the margin of a list has left the paragraph in that list's item.
+fn Reader.is_in_paragraph(self, line: Line) -> Bool {
+  @open == :paragraph and @items.all(item => item.depth < line.indent)
 }
 
 fn Reader.add_heading(edit self, line: Int, level: Int, title: Str) {

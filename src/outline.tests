@@ -33,6 +33,11 @@ test "wrapped lines stay together" {
   expect sketch("steps\n1. a\n2. b") == ["1 steps", "2 a", "3 b"]
 }
 
+test "a numbered list goes on after a paragraph in one of its items" {
+  expect sketch("1. a\n\n   more\n2. b") == ["1 a", "3 a/more", "4 b"]
+  expect sketch("1. a\n\n   found in\n   2019. Then") == ["1 a", "3 a/found in\n2019. Then"]
+}
+
 test "displayed math stays in its paragraph" {
   expect sketch("a\n$$\n|x|\n+ y\n$$\n- b") == ["1 a\n$$\n|x|\n+ y\n$$", "6 b"]
   expect sketch("$$\n\n- b") == ["1 $$", "3 b"]

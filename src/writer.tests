@@ -129,7 +129,10 @@ fn Writer.add(edit self, piece: Piece) {
 fn Writer.needs_blank_line(self, piece: Piece) -> Bool {
   match piece.form {
     :heading(_) | :decoy(_) => false
-    :item(marker) => @above is some(:paragraph | :glossary) and not marker.may_interrupt
+    :item(marker) => {
+      is_next_in_list = piece.depth < @items.size
+      @above is some(:paragraph | :glossary) and not (marker.may_interrupt or is_next_in_list)
+    }
     :underlined | :paragraph | :glossary => @above is some(:item(_) | :paragraph | :glossary)
   }
 }
