@@ -75,8 +75,9 @@ fn split_margin(number: Int, line: Str) -> Line {
 
 fn Reader.add(edit self, line: Line) {
   if @verbatim is some(verbatim) {
-    if verbatim.kind.is_closed_by(line.text) { @verbatim = none }
-    return
+    end = verbatim.kind.end_in(line.text) else return
+    @verbatim = none
+    return @add(Line { ..line, text: line.text[end..].trim_start() })
   }
 
   continues_math = @in_math and @open is not none and not line.text.is_empty()
@@ -207,9 +208,13 @@ fn verbatim_opened_by(text: Str) -> VerbatimKind? {
   none
 }
 
-fn VerbatimKind.is_closed_by(self, text: Str) -> Bool {
+// Returns the position just after what closes this, or none if it's not on this line.
+fn VerbatimKind.end_in(self, text: Str) -> Size? {
   match self {
-    :code(fence) => text.starts_with(fence) and text.bytes.all(byte => byte == fence[0])
-    :comment => text.contains("-->")
+    :code(fence) => {
+      is_fence = text.starts_with(fence) and text.bytes.all(byte => byte == fence[0])
+      if is_fence { text.size } else { none }
+    }
+    :comment => "-->".size + try text.find_bytes("-->")
   }
 }

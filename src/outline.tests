@@ -62,6 +62,11 @@ test "code, comments and front matter are left out" {
   expect sketch("```a``` b") == ["1 ```a``` b"]
 }
 
+test "what follows a comment on its last line is read" {
+  expect sketch("<!-- no\nno --> a\nb") == ["2 a\nb"]
+  expect sketch("<!-- no\n--> <!-- no\n\nno\n-->a") == ["5 a"]
+}
+
 test "code that's never closed is reported" {
   expect parse("a\n```\nb").unclosed_line == 2
   expect parse("a\n```\nb\n```").unclosed_line is none

@@ -53,6 +53,7 @@ pub type Form =
   | underlined
   | item(Marker)
   | paragraph
+  | after_comment
   | glossary
   | decoy(Decoy)
 
@@ -118,6 +119,12 @@ fn Writer.add(edit self, piece: Piece) {
       @items.truncate(piece.depth)
       _ = @add_block("", piece.content, piece.wrap)
     }
+    :after_comment => {
+      @items.truncate(piece.depth)
+      @lines.push("{@margin()}<!-- no :: no")
+      _ = @add_block(`{{no}} --> `, piece.content, none)
+      @above = :paragraph
+    }
     :glossary => {
       @items.truncate(piece.depth)
       for content in [Content.definition, :question] { _ = @add_block("", content, none) }
@@ -128,7 +135,7 @@ fn Writer.add(edit self, piece: Piece) {
 
 fn Writer.needs_blank_line(self, piece: Piece) -> Bool {
   match piece.form {
-    :heading(_) | :decoy(_) => false
+    :heading(_) | :after_comment | :decoy(_) => false
     :item(marker) => {
       is_next_in_list = piece.depth < @items.size
       @above is some(:paragraph | :glossary) and not (marker.may_interrupt or is_next_in_list)
