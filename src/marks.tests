@@ -29,6 +29,12 @@ test "wrapping, spacing and the typing of accents don't change the wording" {
   expect cards("a \{\{b\nc}}\nd") == ["a [...] d = b c"]
 }
 
+test "any kind of space sets off the colons" {
+  space = each("\t", "\u{a0}", "\u{202f}", "\u{3000}")  // French and Chinese keyboards type these.
+  expect cards("été{space}::{space}夏") == ["été = 夏"]
+  expect cards("été:: 夏, été ::夏").is_empty()
+}
+
 test "a glossary has a card on each line" {
   block = "a :: `b\nc`\nd\ne :: f\ng \{\{h}}\ni :: j"
   expect cards(block) == ["a = `b c` d", "e = f", "g [...] = h", "i = j"]

@@ -57,9 +57,11 @@ fn comment_at(text: Str, at: Size) -> Found? {
 
 // A separator needs space on both sides, so std::vector has none.
 fn separator_at(text: Str, at: Size) -> Found? {
-  if at > 0 and not text[at - 1].is_space() { return none }
+  var before = text[..at]
+  if before.next_back() is some(previous) and not previous.is_space() { return none }
   end = text.skip(at, ":")
-  if text.get(end) is some(next) and not next.is_space() { return none }
+  var after = text[end..]
+  if after.next_char() is some(next) and not next.is_space() { return none }
   separator = try Separator.all.first_where(each => each.spelling.size == end - at)
   Found { token: :separator(separator), end }
 }
