@@ -1,6 +1,8 @@
 // These tests run the real main on a simulated machine.
 import server/scenarios { CommandResult, check_all_or_nothing, check_concurrent }
 import server/scenarios { read_file, run_command, write_file }
+import ./cards { Card }
+import ./writer { Piece, Style }
 
 const cells = "# Cells\n\nWhat makes ATP? :: Mitochondria\n\nosmosis ::: diffusion of water\n"
 const update_command = "update notes --deck deck.json"
@@ -44,6 +46,34 @@ test "the first run makes a deck from the notes, and the second changes nothing"
       == "3 cards: 0 new, 0 restored, 0 moved, 0 reworded, 0 retired; 0 to relearn\n"
     expect read_file("deck.json") == saved
     expect read_file("notes/cells.md") == cells
+  })
+}
+
+type Pieces = List<Piece> where it.size <= 6
+
+test "the saved deck has the cards of every note, and the notes are left as they were" (
+  contents: [Pieces; 3],
+  style: Style,
+) with scenarios {
+  var files = List<(Text, List<u8>)>(), marked = List<Card>()
+  for at, name in ["a.md", "b/c/d é.markdown", "e.TXT"] {
+    written = writer.write(name, contents[at], style)
+    marked.extend(written.cards)
+    for path in [name, ".git/{name}", "b/.{at}.md", "{name}~"] {
+      files.push(("notes/{path}", copy written.text.bytes))
+    }
+  }
+
+  scenarios.run(main, autostart: false, files: files.map(x => (x.0[..], x.1[..])), () => {
+    for _ in 0..2 {
+      result = run_command("update notes --deck notes/deck.json")
+      expect result.exit_code == 0 and result.stderr == ""
+      saved = deck.decode(read_file("notes/deck.json") else "")
+      expect saved.entries.map(entry => entry.card) == marked
+      expect saved.entries.all(entry => not entry.retired and not entry.relearn)
+    }
+
+    for (path, bytes) in files { expect scenarios.read_file_bytes(path) == bytes }
   })
 }
 
