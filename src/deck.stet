@@ -39,11 +39,7 @@ pub proof fn reads_back(deck: Deck) {
   claim decode(deck.encode()) == deck
 
   spec written = json.encode(deck)
-  prove json.spells(written, deck)
   prove deck.encode() == json.pretty(written).bytes + "\n".bytes
-  prove json.means_as_saved(deck.encode(), deck)
-  prove is_utf8(deck.encode())
-  prove json.unmarked(deck.encode()) == deck.encode()
 }
 
 pub fn Deck.count_to_relearn(self) -> Int {

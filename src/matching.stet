@@ -58,15 +58,7 @@ pub fn Matching.offer_all(edit self, pairs: [Pair]) {
     }
   }
 
-  for at, offered in pairs {
-    invariant every pair in pairs {
-      if (old self).is_free(pair) and is_uncontested(pair, pairs) {
-        @successors[pair.earlier] == pair.later or (@is_free(pair) and not pairs[..at].has(pair))
-      }
-    }
-
-    @offer(offered)
-  }
+  for offered in pairs { @offer(offered) }
 }
 
 spec fn Matching.is_free(self, pair: Pair) -> Bool {

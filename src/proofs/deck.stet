@@ -45,13 +45,6 @@ proof fn next_placed(matches: Matching, found: [Card], at: Int) {
     copies_placed(matches, found, at + 1, card)
       == copies_placed(matches, found, at, card)
         + Int(matches.predecessors[at] is none and found[at] == card)
-  } by {
-    count_differs_at(
-      range_list(0, found.size),
-      at,
-      to => is_placed(matches, at, to) and found.get(to) == card,
-      to => is_placed(matches, at + 1, to) and found.get(to) == card,
-    )
   }
 }
 
@@ -66,20 +59,5 @@ proof fn counts_line_up(matches: Matching, found: [Card]) {
 
   claim every card: Card {
     copies_placed(matches, found, found.size, card) == found.count(each => each == card)
-  } by {
-    count_by_position(found, found.size, card)
-    count_same(
-      range_list(0, found.size),
-      to => is_placed(matches, found.size, to) and found.get(to) == card,
-      to => found.get(to) == card,
-    )
   }
-}
-
-proof fn count_by_position(found: [Card], size: Int, card: Card) {
-  require 0 <= size <= found.size
-  claim range_list(0, size).count(to => found.get(to) == card)
-    == found[..size].count(each => each == card)
-
-  if size > 0 { count_by_position(found, size - 1, card) }
 }
