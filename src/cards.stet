@@ -15,7 +15,7 @@ pub data Drawn { cards: List<Card> = [], warnings: List<Warning> = [] }
 
 const unclosed_message = "this code or comment is never closed, so nothing below it makes a card"
 
-spec fn keeps_its_secret(card: Card) -> Bool {
+pub spec fn keeps_its_secret(card: Card) -> Bool {
   card.context.is_empty()
     or not (card.context.contains(card.answer) or context.gives_away(card.context, card.answer))
 }

@@ -1,6 +1,6 @@
 // Reads a folder of notes.
 import io
-import ./cards { Drawn, Warning }
+import ./cards { Drawn, Warning, keeps_its_secret }
 
 const extensions = [".md", ".markdown", ".txt"]
 
@@ -13,6 +13,10 @@ fn is_hidden(path: Str) -> Bool { path.starts_with(".") or path.contains("/.") }
 
 // Fails if any note can't be read, since skipping it would retire its cards.
 pub fn draw_cards(path: Path) -> Drawn {
+  claim if succeeds {
+    every card in result.cards { keeps_its_secret(card) }
+  }
+
   folder = io.Folder.open_to_read(path)
   var drawn = Drawn {}
   for entry in folder.walk(enter: below => not is_hidden(below)) {
