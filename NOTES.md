@@ -9,6 +9,9 @@
   twice would lose it, so it stays until she clears it.
 - **Does "hidden phrase" cover the answers to questions and definitions?** We assume so, since a
   heading gives those away just as well.
+- **An answer that wraps before a hidden phrase.** `Why? :: It's` with `{{hot}}` on the next line looks
+  just like a glossary whose next entry is a hidden phrase. We read it as the glossary, so here
+  wrapping does change the wording.
 
 ## Rules that must always hold
 1. A card that I haven't changed, and whose wording no other card shares, keeps its identity wherever
@@ -28,6 +31,8 @@ Reading notes:
 - Only a card's first `::` or `:::` splits it. If it has hidden phrases too, they make further cards.
 - A phrase that's marked twice in a paragraph makes one card. Where it's left unmarked, it's shown.
 - Spacing, wrapping, list markers and checkboxes aren't part of the wording. Other Markdown is kept.
+- A comment isn't part of the wording either, unless it's inside a hidden phrase.
+- Any kind of space sets off the colons, including a no-break space.
 - Indented text is never code, since outlines are indented too. Each row of a table is read alone.
 
 Context:
@@ -36,6 +41,7 @@ Context:
   a link, a tag or a highlight doesn't hide the answer, and a link's address can give it away. Math is
   only read as it's written, so `$\alpha$` doesn't mask "α".
 - A parent that's a question or a definition lends only its left side.
+- A card's context is worked out afresh by each update, and a change to it alone isn't reported.
 - The deck's `place` and the CSV's `source` say where a card is. They aren't context, and aren't masked.
 
 Identity:

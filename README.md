@@ -15,8 +15,9 @@ To build it, run `stet build`, and copy tmp/main to a folder on your PATH as `no
 
 A card is made from a whole paragraph, list item or heading, however its lines are wrapped, so leave
 a blank line between a card and other prose. Lines with colons may follow each other, as in a
-glossary. The colons need space on both sides. Nothing in `` `code` ``, fenced code, `$math$`,
-comments or front matter is a mark, and nor is `\::` or `\{{`.
+glossary, so a line with a hidden phrase is also read apart from a line with colons. The colons need
+space on both sides. Nothing in `` `code` ``, fenced code, `$math$`, comments or front matter is a
+mark, and nor is `\::` or `\{{`.
 
 The headings and list items above a card become its context, less any words that show its answer.
 
@@ -72,17 +73,34 @@ These are proved of each update, given the cards that were drawn from the notes:
 - A card whose question and answer haven't changed keeps its id wherever it moves, if no other card
   in the notes, before or after, has the same two.
 - No two cards in the deck have the same id, and no id ever leaves the deck.
+- A retired card is kept as it was, and its id only ever goes to a card with the same question and
+  answer. That it does get its id back is only tested.
+- An active card's id only goes to a card with the same question, or to one that the program scores
+  as alike. That the score tells a rewording from an unrelated card is only tested.
 - If the answer under an id changes, it's marked for relearning. No update clears a mark, or marks a
-  card that's just as it was.
-- Every card that was drawn is active in the deck, and every active card is one that was drawn.
+  new card, or an active one that has kept its wording and its place.
+- The active cards are just the ones that were drawn, each as many times as it was drawn.
 
-A card's context is checked on every call not to contain its answer, either as it's written or in a
-looser spelling, and it's proved that no card is drawn without passing the first of those checks.
-That the looser spelling ignores case, accents, emphasis and hyphens is only tested.
+These are proved of the saved deck:
+- `update` only saves the deck that it read, brought up to date with the cards that it drew.
+- `relearned` only saves the deck that it read, less the marks that were named. If an id isn't in the
+  deck, it clears none.
+- `export` and `--dry-run` save nothing.
+- Any deck reads back just as it was saved.
 
-These are only tested: finding the marks, recognizing reworded, duplicated and restored cards, that no
-card is in the deck twice, the report, the CSV, and that the deck survives a crash, a full disk or
-two runs at once. The runtime keeps the program from writing to any file but the deck.
+Those proofs stop where the bytes are handed to the library call that replaces the file. That they
+get there, and that the deck survives a crash, a full disk or two runs at once, is only tested. The
+runtime keeps the program from writing to any file but the deck.
+
+A card's context is checked on every call not to contain its answer, and it's proved that no card is
+drawn without passing that check. It compares the two as they're written, as they're displayed and
+in a looser spelling. That those last two see through links, tags, highlights, case, accents and
+hyphens is only tested, as is that the rest of the context is kept. They know common Markdown, and
+not every editor's own syntax or what math looks like.
+
+These are only tested, on generated input whose answer is known beforehand: finding the marks and
+their parents, following reworded and restored cards, the report and the CSV. Telling copies of a card
+apart is tested on examples, and marking cards that trade answers on generated histories too.
 
 Recognizing a rewording is a guess. A card that has changed a lot is reported as one retired and one
 new, and a very similar card that replaces another takes over its id. An update of 50,000 cards takes
