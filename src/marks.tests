@@ -62,6 +62,12 @@ test "code and math may be hidden, and a price isn't math" {
   expect cards("A lone ` is? :: a backtick") == ["A lone ` is? = a backtick"]
 }
 
+test "a dollar sign doesn't pair with one in a hidden phrase" {
+  expect cards(`A $5 bet wins with probability {{$p$}}`)
+    == ["A $5 bet wins with probability [...] = $p$"]
+  expect cards(`{{$HOME}} and {{$PATH}}`) == ["[...] and $PATH = $HOME", "$HOME and [...] = $PATH"]
+}
+
 test "a mark that makes no card gets a warning" {
   expect mistakes(":: a") == [:no_question]
   expect mistakes("a :::") == [:no_answer]
