@@ -68,6 +68,36 @@ test "a dollar sign doesn't pair with one in a hidden phrase" {
   expect cards(`{{$HOME}} and {{$PATH}}`) == ["[...] and $PATH = $HOME", "$HOME and [...] = $PATH"]
 }
 
+// Two of these in the open are never math together, unless they're `for_hiding`.
+table Term   | text: Str            | for_hiding: Bool {
+  word       | "cost"               | false
+  price      | "$5"                 | false
+  variable   | "$HOME"              | false
+  math       | `$x^{{2}}$`          | false
+  open_brace | `$\left\{x\right.$`  | false
+  displayed  | `$$ y_{{1}} :: z $$` | false
+  code       | "`}} \{\{`"          | false
+  late_price | "5$"                 | true
+  process    | "$$"                 | true
+}
+
+test "just the phrases that were hidden make cards, whatever is in them or around them" (
+  terms: List<(Term, Bool)>,
+) {
+  var words = List<Text>(), hidden = List<Text>()
+  for (term, is_hidden) in terms {
+    if is_hidden or term.for_hiding {
+      words.push("\{\{{term.text}}}")
+      _ = hidden.push_unique(term.text)
+    } else {
+      words.push(term.text)
+    }
+  }
+
+  marked = read(words.join(" "), 1)
+  expect marked.drafts.map(draft => copy draft.answer) == hidden and marked.warnings.is_empty()
+}
+
 test "a mark that makes no card gets a warning" {
   expect mistakes(":: a") == [:no_question]
   expect mistakes("a :::") == [:no_answer]
