@@ -112,10 +112,29 @@ fn code_end(text: Str, at: Size) -> Size {
 // This is Pandoc's rule, by which "$5 or $6" is no math.
 fn math_end(text: Str, at: Size) -> Size? {
   first = try text.get(at + 1)
-  if first == '$' { return at + 4 + try text[at + 2..].find_bytes("$$") }
-  close = at + 1 + try text[at + 1..].find('$')
+  if first == '$' { return 2 + try math_closer(text, at + 2, "$$") }
+  close = try math_closer(text, at + 1, "$")
   is_price = text.get(close + 1) is some(next) and next.is_digit()
   if first.is_space() or text[close - 1].is_space() or is_price { none } else { close + 1 }
+}
+
+// The braces in math are balanced, so it can't run into a hidden phrase or out of one.
+fn math_closer(text: Str, start: Size, closer: Str) -> Size? {
+  var depth = 0, at = start
+  while at < text.size {
+    match text[at] {
+      '\\' => at += 1
+      '{' => depth += 1
+      '}' if depth == 0 => return none
+      '}' => depth -= 1
+      '$' if text[at..].starts_with(closer) => return if depth == 0 { at } else { none }
+      else => {}
+    }
+
+    at += 1
+  }
+
+  none
 }
 
 // Spacing, wrapping and the way that an accent was typed aren't part of a card's wording.
