@@ -43,6 +43,18 @@ test "displayed math stays in its paragraph" {
   expect sketch("$$\n\n- b") == ["1 $$", "3 b"]
 }
 
+test "displayed math may begin in the middle of a line" {
+  expect sketch("- a $$x =\n  + y$$\n- b") == ["1 a $$x =\n+ y$$", "3 b"]
+}
+
+test "a $$ that opens no math takes in nothing below it" {
+  expect sketch("- a $$\n  - b\n# H") == ["1 a $$", "2 a $$/b", "3 H"]
+  expect sketch("- a $$\n- b $$\n- c") == ["1 a $$", "2 b $$", "3 c"]
+  expect sketch("a $$\n# H\nb $$") == ["1 a $$", "2 H", "3 H/b $$"]
+  expect sketch("a $$\n```\n$$\n```\nb") == ["1 a $$", "5 b"]
+  expect sketch("- a `$$`\n  - b `$$`") == ["1 a `$$`", "2 a `$$`/b `$$`"]
+}
+
 test "quotes, rules and table rows end a paragraph" {
   expect sketch("a\n> b\n> c\n>\n> - d\n>   - e") == ["1 a", "2 b\nc", "5 d", "6 d/e"]
   expect sketch("a\n* * *\nb\n:::\nc") == ["1 a", "3 b", "5 c"]
