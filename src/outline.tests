@@ -108,3 +108,23 @@ test "in any note, a block comes after its parent" (scraps: List<Scrap>) {
     if block.parent is some(parent) { expect parent < at }
   }
 }
+
+// Each of these is the text of a list item, with any further lines lined up.
+table Dollars | text: Str {
+  plain       | "a"
+  lone        | "a $$"
+  leading     | "$$ a"
+  in_code     | "a `$$`"
+  one_line    | "a $$x$$"
+  own_lines   | "a\n$$\n+ x\n$$"
+  from_middle | "a $$x\n- y$$"
+  to_middle   | "$$\n* x $$ a"
+  two_at_once | "$$\n+ x $$ and $$\n|y|\n$$"
+}
+
+test "each item of a list is one block, whatever dollars it holds" (items: List<Dollars>) {
+  note = items.map(item => "- {item.text.replace("\n", "\n  ")}\n").join("")
+  blocks = parse(note).blocks
+  expect blocks.map(block => copy block.text) == items.map(item => copy item.text)
+  expect blocks.all(block => block.parent is none)
+}

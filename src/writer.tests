@@ -12,6 +12,8 @@ pub table Content | text: Str                                     | title: Str {
   repeated        | `{{twin N}} and {{twin N}}`                   | "twin N and twin N"
   code            | "is `N :: u` <!-- v :: w --> ok :: `\{\{N}}`" | "is `N :: u` ok"
   both            | `how N :: by {{far N}}`                       | "how N"
+  displayed       | "sum N :: $$x = y N$$"                        | "sum N"
+  spaced_out      | "all N :: $$ x N $$"                          | "all N"
 }
 
 fn Content.sides(self) -> List<(Kind, Str, Str)> {
@@ -29,6 +31,8 @@ fn Content.sides(self) -> List<(Kind, Str, Str)> {
     :repeated => [(:hidden_phrase, "[...] and [...]", "twin N")]
     :code => [(:question, "is `N :: u` ok", "`\{\{N}}`")]
     :both => [(:question, "how N", "by far N"), (:hidden_phrase, "how N :: by [...]", "far N")]
+    :displayed => [(:question, "sum N", "$$x = y N$$")]
+    :spaced_out => [(:question, "all N", "$$ x N $$")]
   }
 }
 
