@@ -1,4 +1,5 @@
 // Splits a Markdown note into headings, list items and paragraphs, and finds what each is under.
+import ./tokens
 
 // A heading, a list item or a paragraph. Its text has a "\n" wherever the note has a line break,
 // and `parent` is the position of the heading or list item that it's directly under.
@@ -26,7 +27,7 @@ type Reader {
   open: OpenBlock? = none,
   verbatim: Verbatim? = none,
   quote_depth: Int = 0,
-  in_math: Bool = false,  // between two $$, where a line that begins with "+ " isn't a list item
+  last_math_line: Int = 0,  // between two $$, a line that begins with "+ " isn't a list item
 }
 
 // A line without its indentation and its quote markers.
@@ -38,11 +39,9 @@ const digits = ascii_set("0123456789")
 
 pub fn parse(note: Str) -> Outline {
   lines = note.trim_prefix("\u{feff}").lines()
+  split = List.filled_by(lines.size, at => split_margin(at + 1, lines[at]))
   var reader = Reader {}
-  for index in front_matter_size(lines)..lines.size {
-    reader.add(split_margin(index + 1, lines[index]))
-  }
-
+  for at in front_matter_size(lines)..split.size { reader.add(split[at], below: split[at + 1..]) }
   Outline { blocks: reader.blocks, unclosed_line: reader.verbatim?.line }
 }
 
@@ -73,16 +72,15 @@ fn split_margin(number: Int, line: Str) -> Line {
   Line { number, indent, quote_depth, text: line[at..].trim_end() }
 }
 
-fn Reader.add(edit self, line: Line) {
+fn Reader.add(edit self, line: Line, below: [Line]) {
   if @verbatim is some(verbatim) {
     end = verbatim.kind.end_in(line.text) else return
     @verbatim = none
-    return @add(Line { ..line, text: line.text[end..].trim_start() })
+    return @add(Line { ..line, text: line.text[end..].trim_start() }, below)
   }
 
-  continues_math = @in_math and @open is not none and not line.text.is_empty()
-  @in_math = if continues_math { not line.text.contains("$$") } else { opens_math(line.text) }
-  if continues_math { return @add_prose(line) }
+  if @is_in_math(line) and @open is not none { return @add_prose(line) }
+  @last_math_line = line_closing_math(line, below) else 0
 
   if line.quote_depth > @quote_depth { @open = none }
   @quote_depth = line.quote_depth
@@ -103,6 +101,8 @@ fn Reader.add(edit self, line: Line) {
     @add_prose(line)
   }
 }
+
+fn Reader.is_in_math(self, line: Line) -> Bool { line.number <= @last_math_line }
 
 // A line that's back at the margin of a list has left the paragraph in that list's item.
 fn Reader.is_in_paragraph(self, line: Line) -> Bool {
@@ -126,7 +126,7 @@ fn Reader.add_item(edit self, line: Line, text: Str) {
 }
 
 fn Reader.add_prose(edit self, line: Line) {
-  stands_alone = not @in_math and (is_table_row(line.text) or is_callout_title(line))
+  stands_alone = not @is_in_math(line) and (is_table_row(line.text) or is_callout_title(line))
   if @open is not none and not stands_alone {
     @blocks[@blocks.size - 1].text.add("\n{line.text}")
     return
@@ -195,9 +195,23 @@ fn is_table_row(text: Str) -> Bool { text.starts_with("|") and text.ends_with("|
 // The first line of a quote such as "> [!note] Title".
 fn is_callout_title(line: Line) -> Bool { line.quote_depth > 0 and line.text.starts_with("[!") }
 
-fn opens_math(text: Str) -> Bool {
-  text.count("$$") % 2 == 1 and (text.starts_with("$$") or text.ends_with("$$"))
+// A $$ only opens math if another closes it within the same paragraph or list item.
+fn line_closing_math(opener: Line, below: [Line]) -> Int? {
+  if not tokens.has_unpaired_dollars(opener.text) { return none }
+  margin = if is_item(opener) { opener.indent + 1 } else { opener.indent }
+  for line in below {
+    ends_block = line.text.is_empty()
+      or heading(line.text) is not none
+      or verbatim_opened_by(line.text) is not none
+      or (is_item(line) and line.indent < margin)
+    if ends_block { return none }
+    if tokens.has_unpaired_dollars(line.text) { return line.number }
+  }
+
+  none
 }
+
+fn is_item(line: Line) -> Bool { item_text(line.text, in_paragraph: false) is not none }
 
 fn verbatim_opened_by(text: Str) -> VerbatimKind? {
   ticks = text.skip(0, "`")

@@ -96,6 +96,17 @@ pub fn step_over(text: Str, at: Size) -> Size {
   }
 }
 
+// Says whether a line has a $$ that may open or close math on another line.
+pub fn has_unpaired_dollars(line: Str) -> Bool {
+  var at = 0
+  while at < line.size {
+    if line.bytes[at..].starts_with("$$") and math_end(line, at) is none { return true }
+    at = step_over(line, at)
+  }
+
+  false
+}
+
 // Code ends at as many backticks as it began with. Without those, it's only some backticks.
 fn code_end(text: Str, at: Size) -> Size {
   opened = text.skip(at, "`")
