@@ -33,6 +33,17 @@ test "wrapped lines stay together" {
   expect sketch("steps\n1. a\n2. b") == ["1 steps", "2 a", "3 b"]
 }
 
+test "a number that ends a wrapped sentence starts no list" {
+  expect sketch("- found in\n  1953. Then") == ["1 found in\n1953. Then"]
+  expect sketch("1. [ ] found in\n       1953.\n2. b") == ["1 found in\n1953.", "3 b"]
+  expect sketch("they sum to\n1.") == ["1 they sum to\n1."]
+}
+
+test "a number that isn't lined up with an item's text starts an item" {
+  expect sketch("1. a\n\t2. b\n\t3. c") == ["1 a", "2 a/b", "3 a/c"]
+  expect sketch("1. a\n 2. b") == ["1 a", "2 a/b"]
+}
+
 test "a numbered list goes on after a paragraph in one of its items" {
   expect sketch("1. a\n\n   more\n2. b") == ["1 a", "3 a/more", "4 b"]
   expect sketch("1. a\n\n   found in\n   2019. Then") == ["1 a", "3 a/found in\n2019. Then"]
