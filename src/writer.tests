@@ -14,6 +14,7 @@ pub table Content | text: Str                                     | title: Str {
   both            | `how N :: by {{far N}}`                       | "how N"
   displayed       | "sum N :: $$x = y N$$"                        | "sum N"
   spaced_out      | "all N :: $$ x N $$"                          | "all N"
+  numbers         | "(fig. 2) N :: 1953. Or 37. Or 1."            | "(fig. 2) N"
 }
 
 fn Content.sides(self) -> List<(Kind, Str, Str)> {
@@ -33,6 +34,7 @@ fn Content.sides(self) -> List<(Kind, Str, Str)> {
     :both => [(:question, "how N", "by far N"), (:hidden_phrase, "how N :: by [...]", "far N")]
     :displayed => [(:question, "sum N", "$$x = y N$$")]
     :spaced_out => [(:question, "all N", "$$ x N $$")]
+    :numbers => [(:question, "(fig. 2) N", "1953. Or 37. Or 1.")]
   }
 }
 
