@@ -17,8 +17,9 @@ type Ancestor { depth: Int, block: Size }
 type Verbatim { line: Int, kind: VerbatimKind }
 type VerbatimKind = code(fence: Text) | comment
 
-// What the last block is, if the next line may continue it.
-type OpenBlock = paragraph | item
+// What the last block is, if the next line may continue it. An item's wrapped lines are indented
+// to line up with its checkbox or with its words.
+type OpenBlock = paragraph | item(wrap_indents: List<Int>)
 
 type Reader {
   blocks: List<Block> = [],
@@ -92,7 +93,7 @@ fn Reader.add(edit self, line: Line, below: [Line]) {
     @open = none
   } else if heading(line.text) is some((level, title)) {
     @add_heading(line.number, level, title)
-  } else if item_text(line.text, in_paragraph: @is_in_paragraph(line)) is some(text) {
+  } else if item_text(line.text, may_be_wrapped: @lines_up(line)) is some(text) {
     @add_item(line, text)
   } else if verbatim_opened_by(line.text) is some(kind) {
     @verbatim = Verbatim { line: line.number, kind }
@@ -104,9 +105,13 @@ fn Reader.add(edit self, line: Line, below: [Line]) {
 
 fn Reader.is_in_math(self, line: Line) -> Bool { line.number <= @last_math_line }
 
-// A line that's back at the margin of a list has left the paragraph in that list's item.
-fn Reader.is_in_paragraph(self, line: Line) -> Bool {
-  @open == :paragraph and @items.all(item => item.depth < line.indent)
+fn Reader.lines_up(self, line: Line) -> Bool {
+  match @open {
+    // A line that's back at the margin of a list has left the paragraph in that list's item.
+    some(:paragraph) => @items.all(item => item.depth < line.indent)
+    some(:item(wrap_indents)) => wrap_indents.has(line.indent)
+    none => false
+  }
 }
 
 fn Reader.add_heading(edit self, line: Int, level: Int, title: Str) {
@@ -117,13 +122,20 @@ fn Reader.add_heading(edit self, line: Int, level: Int, title: Str) {
   @open = none
 }
 
-fn Reader.add_item(edit self, line: Line, text: Str) {
+fn Reader.add_item(edit self, line: Line, content: Str) {
+  text = without_checkbox(content)
   close_from(edit @items, line.indent)
   @verbatim = verbatim_opened_by(text).map(kind => Verbatim { line: line.number, kind })
   block = @add_block(line.number, if @verbatim is none { text } else { "" })
   @items.push(Ancestor { depth: line.indent, block })
-  @open = if @verbatim is none { :item } else { none }
+  @open = if @verbatim is none {
+    :item([line.column_of(content), line.column_of(text)])
+  } else {
+    none
+  }
 }
+
+fn Line.column_of(self, ending: Str) -> Int { @indent + @text.size - ending.size }
 
 fn Reader.add_prose(edit self, line: Line) {
   stands_alone = not @is_in_math(line) and (is_table_row(line.text) or is_callout_title(line))
@@ -169,18 +181,20 @@ fn is_divider(text: Str) -> Bool {
   })
 }
 
-// Returns a list item's text without its checkbox, so that ticking it doesn't reword a card.
-fn item_text(text: Str, in_paragraph: Bool) -> Str? {
+// Returns what follows a list item's marker.
+fn item_text(text: Str, may_be_wrapped: Bool) -> Str? {
+  if text.get(0) is some('-' | '*' | '+') { return after_marker(text, 1) }
   number_size = text.skip(0, digits)
-  is_bullet = text.get(0) is some('-' | '*' | '+')
-  is_numbered = number_size > 0 and text.get(number_size) is some('.' | ')')
-
-  // A wrapped sentence may put "2019." at the start of a line.
-  if not (is_bullet or (is_numbered and (not in_paragraph or text[..number_size] == "1"))) {
-    return none
-  }
-
+  if number_size == 0 or text.get(number_size) is not some('.' | ')') { return none }
   item = try after_marker(text, number_size + 1)
+
+  // A wrapped sentence may put "2019." at the start of a line, or "1." on a line of its own.
+  starts_list = text[..number_size] == "1" and not item.is_empty()
+  if starts_list or not may_be_wrapped { item } else { none }
+}
+
+// Ticking an item doesn't reword its card.
+fn without_checkbox(item: Str) -> Str {
   item.strip_prefix("[ ] ") else item.strip_prefix("[x] ") else item.strip_prefix("[X] ") else item
 }
 
@@ -211,7 +225,7 @@ fn line_closing_math(opener: Line, below: [Line]) -> Int? {
   none
 }
 
-fn is_item(line: Line) -> Bool { item_text(line.text, in_paragraph: false) is not none }
+fn is_item(line: Line) -> Bool { item_text(line.text, may_be_wrapped: false) is not none }
 
 fn verbatim_opened_by(text: Str) -> VerbatimKind? {
   ticks = text.skip(0, "`")

@@ -144,7 +144,8 @@ fn Writer.needs_blank_line(self, piece: Piece) -> Bool {
     :heading(_) | :after_comment | :decoy(_) => false
     :item(marker) => {
       is_next_in_list = piece.depth < @items.size
-      @above is some(:paragraph | :glossary) and not (marker.may_interrupt or is_next_in_list)
+      lines_up = @above is some(:paragraph | :glossary | :item(:later))  // as wide as an indent
+      lines_up and not (marker.may_interrupt or is_next_in_list)
     }
     :underlined | :paragraph | :glossary => @above is some(:item(_) | :paragraph | :glossary)
   }
