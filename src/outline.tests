@@ -85,6 +85,16 @@ test "code, comments and front matter are left out" {
   expect sketch("```a``` b") == ["1 ```a``` b"]
 }
 
+test "a fence that's quoted or indented inside code doesn't close it" {
+  expect sketch("```md\n> ```\n> no\n> ```\n```\na") == ["6 a"]
+  expect sketch("```py\n    ```\n    no\n    ```\n```\na") == ["6 a"]
+  expect sketch("10. ```\n    no\n    ```\n11. a") == ["1 ", "4 a"]
+}
+
+test "code in a quote ends with the quote" {
+  expect sketch("> ```\n> no\n\na\n\n```\nno\n```\nb") == ["4 a", "9 b"]
+}
+
 test "what follows a comment on its last line is read" {
   expect sketch("<!-- no\nno --> a\nb") == ["2 a\nb"]
   expect sketch("<!-- no\n--> <!-- no\n\nno\n-->a") == ["5 a"]
