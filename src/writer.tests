@@ -50,6 +50,11 @@ pub table Marker | text: Str | may_interrupt: Bool {
 pub table Decoy | text: Str {
   fenced        | "```hs\n# no\nf :: Int\n\n- \{\{no}}\n```"
   nested_fence  | "~~~~\n~~~\nno :: no\n~~~~"
+  inner_quote   | "```md\n> ```\n> no :: no\n> ```\n```"
+  docstring     | "```py\n    ```\n    # no\n    \{\{no}}\n    ```\n```"
+  loose_fence   | "```\nno :: no\n   ```"
+  quoted        | "> ```\n> no :: no\n> ```"
+  left_open     | "> ```\n> no :: no\n***"
   comment       | "<!-- no :: no\n\n# no\n-->"
   rule          | "***"
 }
