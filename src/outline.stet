@@ -13,8 +13,8 @@ pub data Outline {
 // A heading with its level, or a list item with its indentation.
 type Ancestor { depth: Int, block: Size }
 
-// A stretch of lines that holds no cards, with the line that opened it.
-type Verbatim { line: Int, kind: VerbatimKind }
+// A stretch of lines that holds no cards, with where it was opened.
+type Verbatim { line: Int, column: Int, quote_depth: Int, kind: VerbatimKind }
 type VerbatimKind = code(fence: Text) | comment
 
 // What the last block is, if the next line may continue it. An item's wrapped lines are indented
@@ -36,6 +36,7 @@ type Line { number: Int, indent: Int, quote_depth: Int, text: Str }
 
 const tab_width = 4
 const max_heading_level = 6
+const max_fence_indent = 3
 const digits = ascii_set("0123456789")
 
 pub fn parse(note: Str) -> Outline {
@@ -75,7 +76,7 @@ fn split_margin(number: Int, line: Str) -> Line {
 
 fn Reader.add(edit self, line: Line, below: [Line]) {
   if @verbatim is some(verbatim) {
-    end = verbatim.kind.end_in(line.text) else return
+    end = verbatim.end_in(line) else return
     @verbatim = none
     return @add(Line { ..line, text: line.text[end..].trim_start() }, below)
   }
@@ -95,8 +96,8 @@ fn Reader.add(edit self, line: Line, below: [Line]) {
     @add_heading(line.number, level, title)
   } else if item_text(line.text, may_be_wrapped: @lines_up(line)) is some(text) {
     @add_item(line, text)
-  } else if verbatim_opened_by(line.text) is some(kind) {
-    @verbatim = Verbatim { line: line.number, kind }
+  } else if line.opens_verbatim(line.text) is some(verbatim) {
+    @verbatim = verbatim
     @open = none
   } else {
     @add_prose(line)
@@ -125,7 +126,7 @@ fn Reader.add_heading(edit self, line: Int, level: Int, title: Str) {
 fn Reader.add_item(edit self, line: Line, content: Str) {
   text = without_checkbox(content)
   close_from(edit @items, line.indent)
-  @verbatim = verbatim_opened_by(text).map(kind => Verbatim { line: line.number, kind })
+  @verbatim = line.opens_verbatim(text)
   block = @add_block(line.number, if @verbatim is none { text } else { "" })
   @items.push(Ancestor { depth: line.indent, block })
   @open = if @verbatim is none {
@@ -227,6 +228,11 @@ fn line_closing_math(opener: Line, below: [Line]) -> Int? {
 
 fn is_item(line: Line) -> Bool { item_text(line.text, may_be_wrapped: false) is not none }
 
+fn Line.opens_verbatim(self, ending: Str) -> Verbatim? {
+  kind = try verbatim_opened_by(ending)
+  Verbatim { line: @number, column: @column_of(ending), quote_depth: @quote_depth, kind }
+}
+
 fn verbatim_opened_by(text: Str) -> VerbatimKind? {
   ticks = text.skip(0, "`")
   tildes = text.skip(0, "~")
@@ -237,12 +243,14 @@ fn verbatim_opened_by(text: Str) -> VerbatimKind? {
 }
 
 // Returns the position just after what closes this, or none if it's not on this line.
-fn VerbatimKind.end_in(self, text: Str) -> Size? {
-  match self {
+fn Verbatim.end_in(self, line: Line) -> Size? {
+  match @kind {
+    :code(_) if line.quote_depth < @quote_depth => 0  // Code ends with the quote that it's in.
     :code(fence) => {
-      is_fence = text.starts_with(fence) and text.bytes.all(byte => byte == fence[0])
-      if is_fence { text.size } else { none }
+      is_fence = line.text.starts_with(fence) and line.text.bytes.all(byte => byte == fence[0])
+      is_nested = line.quote_depth > @quote_depth or line.indent > @column + max_fence_indent
+      if is_fence and not is_nested { line.text.size } else { none }
     }
-    :comment => "-->".size + try text.find_bytes("-->")
+    :comment => "-->".size + try line.text.find_bytes("-->")
   }
 }
