@@ -56,6 +56,12 @@ test "a comment is no part of a card" {
   expect cards("<!-- a :: b -->").is_empty()
 }
 
+test "nor is a comment in a hidden phrase" {
+  expect cards(`{{ATP <!-- check this -->}} is fuel`) == ["[...] is fuel = ATP"]
+  expect cards(`{{ATP <!-- was {{ADP}} -->}} is fuel`) == ["[...] is fuel = ATP"]
+  expect mistakes(`a {{<!-- to do -->}}`) == [:empty_phrase]
+}
+
 test "code and math may be hidden, and a price isn't math" {
   expect cards(`It's {{$\frac{1}{x^{2}}$}}`) == [`It's [...] = $\frac{1}{x^{2}}$`]
   expect cards(`{{$5}} or {{$6}}`) == ["[...] or $6 = $5", "$5 or [...] = $6"]
