@@ -104,6 +104,21 @@ test "just the phrases that were hidden make cards, whatever is in them or aroun
   expect marked.drafts.map(draft => copy draft.answer) == hidden and marked.warnings.is_empty()
 }
 
+const sentence = ["a", `{{`, "b", "c", `}}`, "::", `{{`, "d", `}}`, "e"]
+
+test "comments change no card, wherever they are and whatever they say" (
+  comments: [List<Scrap>?; 10],
+) {
+  var commented = ""
+  for at, word in sentence {
+    commented.add("{word} ")
+    scraps = comments[at] else continue
+    commented.add("<!-- {scraps.map(scrap => scrap.text).join("")} --> ")
+  }
+
+  expect read(commented, 1) == read(sentence.join(" "), 1)
+}
+
 test "a mark that makes no card gets a warning" {
   expect mistakes(":: a") == [:no_question]
   expect mistakes("a :::") == [:no_answer]
