@@ -31,7 +31,7 @@ Reading notes:
 - Only a card's first `::` or `:::` splits it. If it has hidden phrases too, they make further cards.
 - A phrase that's marked twice in a paragraph makes one card. Where it's left unmarked, it's shown.
 - Spacing, wrapping, list markers and checkboxes aren't part of the wording. Other Markdown is kept.
-- A comment isn't part of the wording either, unless it's inside a hidden phrase.
+- A comment isn't part of the wording either.
 - Any kind of space sets off the colons, including a no-break space.
 - Indented text is never code, since outlines are indented too. Each row of a table is read alone.
 

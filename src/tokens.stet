@@ -51,7 +51,7 @@ fn token_at(text: Str, at: Size) -> Found? {
 
 // A comment adds no words to a card, and a mark in one makes no card.
 fn comment_at(text: Str, at: Size) -> Found? {
-  if not text[at..].starts_with("<!--") { return none }
+  if not text.bytes[at..].starts_with("<!--") { return none }
   Found { token: :words(""), end: at + 3 + try text[at..].find_bytes("-->") }
 }
 
@@ -70,10 +70,17 @@ fn separator_at(text: Str, at: Size) -> Found? {
 fn phrase_at(text: Str, at: Size) -> Found? {
   if not text.bytes[at..].starts_with("\{\{") { return none }
   start = at + 2
-  var end = start, depth = 0
+  var phrase = "", words_start = start, end = start, depth = 0
   while end < text.size {
     if depth == 0 and text.bytes[end..].starts_with("}}") {
-      return Found { token: :hidden(tidy(text[start..end])), end: end + 2 }
+      return Found { token: :hidden(tidy(phrase + text[words_start..end])), end: end + 2 }
+    }
+
+    if comment_at(text, end) is some(comment) {
+      phrase.add(text[words_start..end])
+      end = comment.end
+      words_start = end
+      continue
     }
 
     if text.bytes[end..].starts_with("\{\{") { break }
