@@ -79,7 +79,21 @@ pub data Piece {
   is_tight: Bool,  // there's no blank line above, if Markdown allows that
 }
 
-pub data Style { has_tabs: Bool, is_quoted: Bool, is_from_windows: Bool, has_front_matter: Bool }
+pub table LineEnd | text: Str {
+  lf              | "\n"
+  cr_lf           | "\r\n"
+  cr              | "\r"
+  space           | " \n"
+  tab             | "\t\r\n"
+}
+
+pub data Style {
+  has_tabs: Bool,
+  is_quoted: Bool,
+  has_byte_order_mark: Bool,
+  has_front_matter: Bool,
+  line_end: LineEnd,
+}
 
 pub data Written { text: Text, cards: List<Card> }
 
@@ -104,8 +118,8 @@ pub fn write(file: Str, pieces: [Piece], style: Style) -> Written {
   for piece in pieces { writer.add(piece) }
   margin = if style.is_quoted { "> " } else { "" }
   lines = front_matter + writer.lines[front_matter.size..].map(line => "{margin}{line}")
-  text = if style.is_from_windows { "\u{feff}{lines.join("\r\n")}" } else { lines.join("\n") }
-  Written { text, cards: writer.cards }
+  start = if style.has_byte_order_mark { "\u{feff}" } else { "" }
+  Written { text: start + lines.join(style.line_end.text), cards: writer.cards }
 }
 
 fn Writer.add(edit self, piece: Piece) {
