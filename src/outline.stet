@@ -40,7 +40,8 @@ const max_fence_indent = 3
 const digits = ascii_set("0123456789")
 
 pub fn parse(note: Str) -> Outline {
-  lines = note.trim_prefix("\u{feff}").lines()
+  text = note.replace("\r\n", "\n").replace("\r", "\n")
+  lines = text.lines().map(line => line.trim_end())
   split = List.filled_by(lines.size, at => split_margin(at + 1, lines[at]))
   var reader = Reader {}
   for at in front_matter_size(lines)..split.size { reader.add(split[at], below: split[at + 1..]) }
@@ -50,8 +51,8 @@ pub fn parse(note: Str) -> Outline {
 // Returns how many lines the YAML at the top takes. A rule with a blank line below isn't YAML.
 fn front_matter_size(lines: [Str]) -> Size {
   ["---", second, ..] = lines else return 0
-  if second.is_blank() { return 0 }
-  end = lines[1..].find_where(line => line.trim_end() is "---" | "...") else return 0
+  if second.is_empty() { return 0 }
+  end = lines[1..].find_where(line => line is "---" | "...") else return 0
   end + 2
 }
 
@@ -71,7 +72,7 @@ fn split_margin(number: Int, line: Str) -> Line {
     at += 1
   }
 
-  Line { number, indent, quote_depth, text: line[at..].trim_end() }
+  Line { number, indent, quote_depth, text: line[at..] }
 }
 
 fn Reader.add(edit self, line: Line, below: [Line]) {
