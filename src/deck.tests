@@ -69,6 +69,11 @@ test "cards that trade answers keep their wording's identity, and are both relea
     == ["1 b p=yes relearn", "2 a p=no relearn"]
 }
 
+test "copies of a card keep their ids and their marks when their notes move to another folder" {
+  expect after(["b|p :: no", "a|p :: yes|b|p :: yes", "x/a|p :: yes|x/b|p :: yes"])
+    == ["1 x/b p=yes relearn", "2 x/a p=yes"]
+}
+
 test "a card isn't relearned for its neighbor's sake" {
   expect after(["a|p :: 1|b|p :: 2", "a|p :: 1\np :: 2"]) == ["1 a p=1", "2 a p=2"]
   expect after(["a|p :: 1\np :: 2", "a|p :: 1"]) == ["1 a p=1", "2 a p=2 retired"]
