@@ -195,3 +195,54 @@ test "each id stays with its own topic, as cards come, go, move and change" (
       == model.map(each => (each.card(), each.retired, each.relearn))
   }
 }
+
+// She asks the same question of four papers. Each N becomes the paper's number.
+table Layout   | file: Str    | heading: Str {
+  by_name      | "N.md"       | ""
+  by_name_only | "N.md"       | "# Methods"
+  by_folder    | "N/notes.md" | "# Methods"
+  by_heading   | "all.md"     | "# N"
+  by_both      | "N.md"       | "# N"
+}
+
+type Tidying = nothing | move_folder | rename_notes | retitle
+type Verdict = yes | no | unclear
+
+// Says whether the papers can still be told apart by something that hasn't changed.
+fn Layout.survives(self, tidying: Tidying) -> Bool {
+  match tidying {
+    :nothing | :move_folder => true
+    :rename_notes => @heading.contains("N")
+    :retitle => @file.contains("N")
+  }
+}
+
+fn Layout.card(self, paper: Int, verdict: Verdict, tidying: Tidying = :nothing) -> Card {
+  folder = if tidying is :move_folder { "done/2020" } else { "inbox" }
+  file = if tidying is :rename_notes { "on {@file}" } else { @file }
+  heading = if tidying is :retitle { "{@heading} again" } else { @heading }
+  draw("{folder}/{file}|{heading}\n\nRandomized? :: {verdict.name}".replace("N", "{paper}"))[0]
+}
+
+fn entry_of(deck: Deck, card: Card) -> Entry {
+  deck.entries.first_where(entry => not entry.retired and entry.card == card)
+    else panic("each card in the notes is in the deck")
+}
+
+test "tidying the notes leaves each paper's card with its id, and marks none" (
+  layout: Layout,
+  tidying: Tidying,
+  verdicts: [Verdict; 4],
+  first_read: Variant,
+) {
+  if not layout.survives(tidying) { return }
+  earlier = List.filled_by(4, paper => layout.card(paper, verdicts[paper]))
+  later = List.filled_by(4, paper => layout.card(paper, verdicts[paper], tidying))
+
+  // The ids aren't in the order of the notes, unless she read the papers in that order.
+  was = Deck().updated(earlier[2 * first_read..]).updated(earlier)
+  now = was.updated(later)
+  for paper, card in later {
+    expect entry_of(now, card) == Entry { ..entry_of(was, earlier[paper]), card }
+  }
+}
