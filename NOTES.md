@@ -50,6 +50,8 @@ Identity:
 - Cards are matched in this order: unique wording; the same wording in the same place; the same
   question in the same place; the same wording elsewhere; a retired card's exact wording; a question
   that no other card asks; and likeness, which has to be closer for a card that has also moved.
+- Copies of a card that have moved are told apart by the end of their path, then by their parents,
+  then by their file, and last by their order, which may hand one copy's id and mark to another.
 - Any change to an answer's wording calls for relearning, even to its case or its punctuation.
 
 The deck:

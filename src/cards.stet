@@ -6,6 +6,14 @@ import ./outline
 // Where a card is: its note, and the titles of the headings and list items above it.
 pub data Place { file: Text, parents: List<Text> }
 
+// How many names the note's path has.
+pub fn Place.depth(self) -> Int { @file.count("/") + 1 }
+
+// Keeps only the last names of the path, which stay the same when a note or its folder is moved.
+pub fn Place.ending(self, names: Int) -> Place {
+  Place { file: @file.split('/').list().last_items(names).join("/"), parents: @parents }
+}
+
 pub data Card { kind: Kind, context: Text, question: Text, answer: Text, place: Place, line: Int }
 
 pub data Warning { file: Text, line: Int?, message: Text }

@@ -89,8 +89,14 @@ fn pair_the_rest(edit matches: Matching, known: [Entry], found: [Card]) {
 // The kind is left out, so a question that becomes a two-way definition is still the same card.
 fn wording(card: Card) -> (Text, Text) { (card.question, card.answer) }
 
-// Pairs cards with the same wording: in a renamed note, then within a note, then anywhere.
+// Pairs cards with the same wording: in a note that has moved to another folder, then in a renamed
+// note, then within a note, then anywhere.
 fn pair_copies(edit matches: Matching, known: [Entry], found: [Card], pool: Pool) {
+  deepest = found.map(card => card.place.depth()).max() else 0
+  for names in reverse 1..=deepest {
+    pair_in_order(edit matches, known, found, pool, card => card.place.ending(names))
+  }
+
   pair_in_order(edit matches, known, found, pool, card => card.place.parents)
   pair_in_order(edit matches, known, found, pool, card => card.place.file)
   pair_in_order(edit matches, known, found, pool, _ => true)
