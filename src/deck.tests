@@ -69,6 +69,17 @@ test "cards that trade answers keep their wording's identity, and are both relea
     == ["1 b p=yes relearn", "2 a p=no relearn"]
 }
 
+test "so they are if their note is renamed at the same time, or their headings are" {
+  expect after(["a|# X\np :: yes\n# Y\np :: no", "b|# X\np :: no\n# Y\np :: yes"])
+    == ["1 b p=yes relearn", "2 b p=no relearn"]
+  expect after(["a|# X\np :: yes|b|# Y\np :: no", "a|# V\np :: no|b|# W\np :: yes"])
+    == ["1 b p=yes relearn", "2 a p=no relearn"]
+}
+
+test "a card that moves and goes back to a retired answer is relearned" {
+  expect after(["a|p :: 5", "", "a|p :: 10", "b|p :: 5"]) == ["1 b p=5 relearn", "2 a p=10 retired"]
+}
+
 test "copies of a card keep their ids and their marks when their notes move to another folder" {
   expect after(["b|p :: no", "a|p :: yes|b|p :: yes", "x/a|p :: yes|x/b|p :: yes"])
     == ["1 x/b p=yes relearn", "2 x/a p=yes"]
