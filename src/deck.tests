@@ -193,7 +193,16 @@ test "each id stays with its own topic, as cards come, go, move and change" (
       now = Followed { topic, version }
       found.push(now.card())
       if earlier_self(model, topic, version) is some(index) {
-        relearn = model[index].relearn or model[index].version.answer != version.answer
+        was_studying_another_answer = model.any(was => {
+          was.topic == topic
+            and not was.retired
+            and was.version.question == version.question
+            and was.version.answer != version.answer
+        })
+
+        relearn = model[index].relearn
+          or model[index].version.answer != version.answer
+          or was_studying_another_answer
         next[index] = Followed { ..now, relearn }
       } else {
         next.push(now)
@@ -255,5 +264,22 @@ test "tidying the notes leaves each paper's card with its id, and marks none" (
   now = was.updated(later)
   for paper, card in later {
     expect entry_of(now, card) == Entry { ..entry_of(was, earlier[paper]), card }
+  }
+}
+
+test "just the papers whose answers have changed are to be studied, however the notes are tidied" (
+  layout: Layout,
+  tidying: Tidying,
+  learned: [Verdict; 4],
+  corrected: [Verdict; 4],
+) {
+  if not layout.survives(tidying) { return }
+  was = Deck().updated(List.filled_by(4, paper => layout.card(paper, learned[paper])))
+  later = List.filled_by(4, paper => layout.card(paper, corrected[paper], tidying))
+  now = was.updated(later)
+  for paper, card in later {
+    entry = entry_of(now, card)
+    is_new = entry.id > was.entries.size
+    expect (entry.relearn or is_new) == (corrected[paper] != learned[paper])
   }
 }
