@@ -52,6 +52,8 @@ Identity:
   that no other card asks; and likeness, which has to be closer for a card that has also moved.
 - Copies of a card that have moved are told apart by the end of their path, then by their parents,
   then by their file, and last by their order, which may hand one copy's id and mark to another.
+- A card that has moved is marked for relearning if its question has just lost another answer nearer
+  to its new place than the card itself was. For a restored card, anywhere counts.
 - Any change to an answer's wording calls for relearning, even to its case or its punctuation.
 
 The deck:

@@ -1,8 +1,9 @@
 // The deck: every card that the notes have ever had, each under its own number.
 import json { Json }
-import ./cards { Card, Place }
+import ./cards { Card }
 import ./identity
 import ./matching { Matching }
+import ./prompts { Prompt }
 
 part proofs/deck
 
@@ -131,7 +132,7 @@ pub fn Deck.updated(self, found: [Card]) -> Deck {
   }
 
   matches = identity.identify(@entries, found)
-  outdated = outdated_prompts(@entries, found)
+  outdated = prompts.outdated(@entries, found)
   var entries = List<Entry>()
   proof counts_line_up(matches, found)
   for at, entry in @entries {
@@ -166,27 +167,9 @@ pub fn Deck.updated(self, found: [Card]) -> Deck {
   Deck { entries }
 }
 
-// A question as she meets it, in its place.
-type Prompt { place: Place, question: Text }
-
-fn prompt_of(card: Card) -> Prompt { Prompt { place: card.place, question: card.question } }
-
-// Finds the prompts that have lost an answer. When two cards trade answers, their identities follow
-// their wordings, so this is the only sign that what she learned is now wrong.
-fn outdated_prompts(known: [Entry], found: [Card]) -> Set<Prompt> {
-  current = Set.of(found.map(card => (prompt_of(card), copy card.answer)))
-  var outdated = Set<Prompt>()
-  for entry in known {
-    if not entry.retired and not current.has((prompt_of(entry.card), copy entry.card.answer)) {
-      _ = outdated.add(prompt_of(entry.card))
-    }
-  }
-
-  outdated
-}
-
 fn Entry.revised(self, card: Card, outdated: Set<Prompt>) -> Entry {
-  has_arrived = @retired or prompt_of(card) != prompt_of(@card)
-  has_new_answer = card.answer != @card.answer or (has_arrived and outdated.has(prompt_of(card)))
+  has_arrived = @retired or card.place != @card.place or card.question != @card.question
+  has_new_answer = card.answer != @card.answer
+    or (has_arrived and prompts.replaces_an_answer(self, card, outdated))
   Entry { id: @id, retired: false, relearn: @relearn or has_new_answer, card }
 }

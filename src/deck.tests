@@ -1,3 +1,4 @@
+import ./cards { Place }
 import ./samples { File, Jotting, card_of, draw }
 
 const saved = """
@@ -98,6 +99,8 @@ fn copies(card: Card, among: [Card]) -> Int {
   among.count(other => other.question == card.question and other.answer == card.answer)
 }
 
+fn is_same_prompt(a: Card, b: Card) -> Bool { a.question == b.question and a.place == b.place }
+
 fn expect_rules(before: Deck, found: [Card], now: Deck) {
   was_active = active_cards(before)
   is_active = active_cards(now)
@@ -124,8 +127,8 @@ fn expect_rules(before: Deck, found: [Card], now: Deck) {
     }
 
     // If this question had one answer here, and now has only another, she has to learn that.
-    had = was_active.filter(card => prompt_of(card) == prompt_of(entry.card))
-    has = found.filter(card => prompt_of(card) == prompt_of(entry.card))
+    had = was_active.filter(card => is_same_prompt(card, entry.card))
+    has = found.filter(card => is_same_prompt(card, entry.card))
     if not entry.retired
         and had is [old_card]
         and has is [card]

@@ -52,7 +52,7 @@ fn details(was: Entry, now: Entry) -> List<Text> {
     lines.push("  old answer: {was.card.answer}")
     lines.push("  relearn: {now.card.answer}")
   } else if now.relearn and not was.relearn {
-    lines.push("  relearn: {now.card.answer} (the same question had another answer here)")
+    lines.push("  relearn: {now.card.answer} (the same question had another answer)")
   }
 
   lines

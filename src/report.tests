@@ -44,7 +44,7 @@ test "a change is reported once" {
 
 test "it says why a card with the same answer is to be relearned" {
   expect last_report(["a|p :: yes|b|p :: no", "b|p :: yes"])
-    .has("  relearn: yes (the same question had another answer here)")
+    .has("  relearn: yes (the same question had another answer)")
 }
 
 // What a reader can learn of a card from the reports.
@@ -76,7 +76,7 @@ fn Known.follow(edit self, question: Str, indented: [Text]) {
   var told = Map<Text, Text>()
   for line in indented {
     (label, some(value)) = line.trim().cut_text(": ") else panic("a detail has a label")
-    told[label] = value.trim_suffix(" (the same question had another answer here)")
+    told[label] = value.trim_suffix(" (the same question had another answer)")
   }
 
   path = told.get("to") else copy @path

@@ -1,0 +1,50 @@
+// Notices that a question has a new answer, where no one card has. When two cards trade answers, or
+// a retired one takes an active one's place, their identities follow their wordings. So this is the
+// only sign that what she learned is now wrong.
+import ./cards { Card, Place }
+import ./deck { Entry }
+
+// A question as she meets it, with something that says where.
+pub type Prompt { question: Text, near: Landmark }
+
+// All but the first outlast some change of place, such as a renamed note or heading.
+type Landmark = place(Place) | ending(Place) | parents(List<Text>) | file(Text) | anywhere
+
+// The most exact goes first.
+fn prompts_of(card: Card) -> List<Prompt> {
+  place = card.place
+  var landmarks: List<Landmark> = [:place(place)]
+  for names in reverse 1..=place.depth() { landmarks.push(:ending(place.ending(names))) }
+  if not place.parents.is_empty() { landmarks.push(:parents(place.parents)) }
+  landmarks.extend([Landmark.file(place.file), Landmark.anywhere])
+  landmarks.map(near => Prompt { question: card.question, near })
+}
+
+// Finds the prompts that have lost an answer.
+pub fn outdated(known: [Entry], found: [Card]) -> Set<Prompt> {
+  var current = Set<(Prompt, Text)>(), lost = Set<Prompt>()
+  for card in found {
+    current.extend(prompts_of(card).map(prompt => (prompt, copy card.answer)))
+  }
+
+  for entry in known {
+    if entry.retired { continue }
+    answer = entry.card.answer
+    lost.extend(
+      prompts_of(entry.card).filter(prompt => not current.has((copy prompt, copy answer)))
+    )
+  }
+
+  lost
+}
+
+// Says whether another answer was lost nearer to the card than where the card itself used to be.
+pub fn replaces_an_answer(was: Entry, card: Card, lost: Set<Prompt>) -> Bool {
+  own: List<Prompt> = if was.retired { [] } else { prompts_of(was.card) }
+  for prompt in prompts_of(card) {
+    if own.has(prompt) { return false }
+    if lost.has(prompt) { return true }
+  }
+
+  false
+}
