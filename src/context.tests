@@ -42,6 +42,32 @@ test "Markdown that a reader doesn't see hides nothing" {
   expect safe_context([title], answer) == "The [...]"
 }
 
+test "math gives away what it displays" {
+  (title, answer) = each(
+    ("The ATP", `$\text{ATP}$`),
+    ("The α helix", `$\alpha$ helix`),
+    (`The $\Delta G$`, "ΔG"),
+    ("The CO₂", `$\mathrm{CO}_{2}$`),
+    ("The E = mc²", "$E = mc^2$"),
+    ("The $E=mc^2$", "$$E = mc^2$$"),
+    ("The 10 µm", `$10\,\mu\text{m}$`),
+  )
+  expect safe_context([title], answer) == "The [...]"
+}
+
+test "nor do quotation marks, or another language's punctuation, hide an answer" {
+  (title, answer) = each(
+    ("On the “dark” reactions", `the "dark" reactions`),
+    ("On the 'dark' reactions", "the ‘dark’ reactions"),
+    ("On mitochondrie", "« mitochondrie »"),
+    ("On 线粒体", "「线粒体」"),
+    ("On कोशिका", "कोशिका।"),
+    ("On hola", "¡Hola!"),
+    ("On -70 mV", "−70 mV"),
+  )
+  expect safe_context([title], answer) == "On [...]"
+}
+
 test "the answer isn't in a link's address either, since the context may be shown as plain text" {
   expect safe_context(["See [this](hippocampus.md)"], "==Hippocampus==") == "See [...]"
 }
