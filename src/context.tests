@@ -119,6 +119,8 @@ table Term | stem: Str | spellings: [Str; 3] {
   krebs    | "rebs"    | ["krebs", "Krebs", "&#75;rebs"]
   cycle    | "ycle"    | ["cycle", "Çycle", "**c**ycle"]
   yeast    | "east"    | ["yeast", "Yeast", "<b>Y</b>east"]
+  integrin | "grin"    | ["βgrin", `$\beta\text{grin}$`, "&beta;grin"]
+  equation | "mc"      | ["e=mc²", `$E=mc^{2}$`, "E = mc<sup>2</sup>"]
 }
 
 table Dress   | opener: Str          | closer: Str {
@@ -137,6 +139,10 @@ table Dress   | opener: Str          | closer: Str {
   attribute   | "["                  | `]{.mark}`
   footnote    | ""                   | "[^1]"
   comment     | ""                   | " <!-- a b -->"
+  quoted      | `"`                  | `"`
+  curly       | "“"                  | "”"
+  french      | "« "                 | " »"
+  german      | "„"                  | "“"
 }
 
 type Spelling = Int where 0 <= it < 3
