@@ -39,7 +39,8 @@ Context:
 - A word is masked if it has the answer anywhere in it, so the answer "no" masks "Notes".
 - The answer and its context are each compared both as they're written and as they're displayed. So
   a link, a tag or a highlight doesn't hide the answer, and a link's address can give it away. Math is
-  only read as it's written, so `$\alpha$` doesn't mask "α".
+  displayed as its letters and symbols without their layout, so `$\alpha_1$` masks "α1", but
+  `$\frac{1}{2}$` doesn't mask "½".
 - A parent that's a question or a definition lends only its left side.
 - A card's context is worked out afresh by each update, and a change to it alone isn't reported.
 - The deck's `place` and the CSV's `source` say where a card is. They aren't context, and aren't masked.

@@ -5,7 +5,6 @@ import ./marks { gap }
 import ./markup { Word, visible }
 
 const between_parents = " > "
-const punctuation: List<Char> = " .,;:!?'\"()“”‘。|".char_list()
 
 // A card may be shown as plain text or as Markdown, so each side is looked at in both ways.
 pub spec fn gives_away(context: Str, answer: Str) -> Bool {
@@ -66,18 +65,27 @@ fn Secret.is_shown_by(self, text: Str) -> Bool { @is_in(text) or @is_displayed_b
 // What a context mustn't show of an answer. "Mitochondria." is given away without its full stop.
 fn giveaway(answer: Str) -> Text {
   whole = loose(answer)
-  bare = unicode.trim_where(whole, char => punctuation.has(char))
+  bare = unicode.trim_where(whole, is_punctuation)
   if not bare.is_empty() { bare } else if not whole.is_empty() { whole } else { answer }
 }
 
-// Spells text without case, accents, emphasis or hyphens, none of which would hide an answer.
+// The rest of ASCII's punctuation may be part of a name, as in "C#".
+fn is_punctuation(char: Char) -> Bool {
+  char is ' ' | '.' | ',' | ';' | ':' | '!' | '?' | '\'' | '(' | ')' | '|'
+    or (Int(char) > 127 and unicode.category(char).label.starts_with("P"))
+}
+
+// Spells text without case, accents, emphasis, double quotes or hyphens, and with its operators
+// evenly spaced, since none of those would hide an answer.
 pub fn loose(text: Str) -> Text {
   var plain = ""
   for char in text_search.fold(unicode.nfkc(text)).chars {
     match char {
       '*' | '_' | '`' | '$' | '[' | ']' => {}
-      '-' | '\u{2010}'..='\u{2015}' => plain.push(' ')
-      '’' => plain.push('\'')
+      '"' | '“' | '”' | '„' | '«' | '»' => {}
+      '-' | '−' | '\u{2010}'..='\u{2015}' => plain.push(' ')
+      '‘' | '’' => plain.push('\'')
+      _ if unicode.category(char) is :math_symbol => plain.add(" {char} ")
       else => if not unicode.is_default_ignorable(char) { plain.push_char(char) }
     }
   }

@@ -1,7 +1,8 @@
 // Works out what a reader sees of some Markdown once it's displayed.
 import html
 import unicode
-import ./tokens { step_over, tidy }
+import ./tex
+import ./tokens { math_end, step_over, tidy }
 
 // A space in code, in math or in a link's address doesn't end a word.
 pub data Word { written: Text, seen: Text }
@@ -9,7 +10,7 @@ pub data Word { written: Text, seen: Text }
 // Some markup, with what's displayed in its place and the position just after it.
 type Markup { seen: Text = "", end: Size }
 
-const markup_starts = ascii_set(`\&<%![]{=~^`)
+const markup_starts = ascii_set(`\&<%![]{=~^$`)
 const wiki_target_ends = ascii_set("[]|")
 const name_bytes = ascii_set_where(byte => byte is 'a'..='z' | 'A'..='Z' | '0'..='9' | '-')
 
@@ -47,6 +48,7 @@ fn markup_at(text: Str, at: Size) -> Markup? {
   match text[at] {
     '\\' => escape_at(text, at)
     '&' => entity_at(text, at)
+    '$' => math_end(text, at).map(end => Markup { seen: tex.displayed(text[at..end]), end })
     '<' if rest.starts_with("<!--") => Markup { end: try end_of("-->", text, at + 2) }
     '<' => tag_at(text, at)
     '%' if rest.starts_with("%%") => Markup { end: try end_of("%%", text, at + 2) }

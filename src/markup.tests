@@ -21,14 +21,15 @@ test visible {
   "R&amp;D caf&#233; &unknown; &"           => "R&D café &unknown; &"
   `C\+\+ \[a\](b) \alpha \é a\ b\`          => `C++ [a](b) \alpha \é a b`
   "a[^1] <!-- b --> %%c d%% e"              => "a e"
+  "$x^2 ~ <y>$"                             => "x2 <y>"
   `Cells {#cells}`                          => "Cells"
   "x ^2 is a square ^a1-b2"                 => "x 2 is a square"
 }
 
-test "code, math and what only looks like markup are seen as they're written" {
+test "code and what only looks like markup are seen as they're written" {
   text = each(
     "`List<Int>` and `a[i](x)`",
-    "$x^2 ~ <y>$",
+    "$5 or $6",
     "a == b, a = b, a ~ b, a < b > c, <b",
     `[a] (b), [a](b, [[a|b, {1, 2}, {...}`,
     "5%, 5%%, yes!",

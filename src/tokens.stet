@@ -128,7 +128,7 @@ fn code_end(text: Str, at: Size) -> Size {
 }
 
 // This is Pandoc's rule, by which "$5 or $6" is no math.
-fn math_end(text: Str, at: Size) -> Size? {
+pub fn math_end(text: Str, at: Size) -> Size? {
   first = try text.get(at + 1)
   if first == '$' { return 2 + try math_closer(text, at + 2, "$$") }
   close = try math_closer(text, at + 1, "$")
