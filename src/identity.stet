@@ -92,6 +92,9 @@ fn wording(card: Card) -> (Text, Text) { (card.question, card.answer) }
 // Pairs cards with the same wording: in a note that has moved to another folder, then in a renamed
 // note, then within a note, then anywhere.
 fn pair_copies(edit matches: Matching, known: [Entry], found: [Card], pool: Pool) {
+  claim matches.extends(old matches)
+  claim if is_well_founded(old matches, known, found) { is_well_founded(matches, known, found) }
+
   deepest = found.map(card => card.place.depth()).max() else 0
   for names in reverse 1..=deepest {
     pair_in_order(edit matches, known, found, pool, card => card.place.ending(names))
