@@ -87,6 +87,7 @@ fn update(folder: Path, options: Update) -> Text {
   } else {
     // The notes are read during this run's turn, so a slow run can't save over a later one.
     io.update(path, saved => {
+      claim before refresh(given, _) { given == saved }
       claim if succeeds { last Deck.encode returned encoded and result == encoded }
 
       outcome = refresh(saved, folder)
@@ -132,6 +133,7 @@ fn relearned(ids: [Int], path: Path) -> Text {
 
   var left = 0
   io.update(path, saved => {
+    claim before deck.decode(given) { saved == given }
     claim if succeeds { last Deck.encode returned encoded and result == encoded }
 
     var current = deck.decode(saved else fail io.error(path, :missing))
