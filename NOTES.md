@@ -11,7 +11,22 @@
   heading gives those away just as well.
 - **An answer that wraps before a hidden phrase.** `Why? :: It's` with `{{hot}}` on the next line looks
   just like a glossary whose next entry is a hidden phrase. We read it as the glossary, so here
-  wrapping does change the wording.
+  wrapping does change the wording, and the second card's question is only "[...]".
+- **Is a table's card its row or its cell?** We read the row as it's written. So the bars and the
+  other cells are part of the wording, padding a cell that had none is a change, and
+  `| a :: b | c :: d |` makes one card. Reading each cell alone would mend those, but would take the
+  rest of the row from a hidden phrase, and mark the existing cards in tables for relearning once.
+- **Should marks between two dollar signs get a warning?** By Pandoc's rule `US$? :: 5$` and
+  `$5 is {{cheap}} ($p$)` hold math, so they make no card, and we say nothing. `\$` mends them. A
+  warning would also be given for real math such as `$x :: xs$`.
+- **Two hidden phrases trade places.** If `{{A}} inhibits {{B}}` is corrected to
+  `{{B}} inhibits {{A}}`, each card follows its phrase and is reported as reworded, with no mark. Marking
+  them would also mark a sentence that has only been turned around.
+- **How near to the answer may a context come?** It never has the whole answer. But "Hippocampus" is
+  shown for "the hippocampus", and "Krebs_cycle" or "Krebs%20cycle.md" for "Krebs cycle". Masking each
+  word of the answer would hide those, and much harmless context with them.
+- **Is Obsidian's `%% text %%` a comment?** We only take `<!-- -->` for one, so a mark between `%%`
+  makes a card. Leaving those out would retire such cards.
 
 ## Rules that must always hold
 1. A card that I haven't changed, and whose wording no other card shares, keeps its identity wherever
@@ -33,6 +48,11 @@ Reading notes:
 - Spacing, wrapping, list markers and checkboxes aren't part of the wording. Other Markdown is kept.
 - A comment isn't part of the wording either.
 - Any kind of space sets off the colons, including a no-break space.
+- A number such as "1953." starts no list where it lines up with the paragraph or item above it,
+  unless it's 1 and has text after it.
+- Math has balanced braces, and ends within its paragraph or item. Other dollar signs are plain text.
+- If a note begins with `---` and no blank line, all down to the next `---` is front matter.
+- Only an item's first marker is dropped, so `- - a :: b` asks "- a".
 - Indented text is never code, since outlines are indented too. Each row of a table is read alone.
 
 Context:
@@ -59,5 +79,5 @@ Identity:
 
 The deck:
 - A file that isn't a deck, or whose cards have been removed from the middle or renumbered by hand, is
-  refused and left alone.
+  refused and left alone. Cards removed from its end can't be noticed, and their ids are used again.
 - A deck inside the notes folder can't have a note's extension.

@@ -16,8 +16,8 @@ To build it, run `stet build`, and copy tmp/main to a folder on your PATH as `no
 A card is made from a whole paragraph, list item or heading, however its lines are wrapped, so leave
 a blank line between a card and other prose. Lines with colons may follow each other, as in a
 glossary, so a line with a hidden phrase is also read apart from a line with colons. The colons need
-space on both sides. Nothing in `` `code` ``, fenced code, `$math$`, comments or front matter is a
-mark, and nor is `\::` or `\{{`.
+space on both sides. Nothing in `` `code` ``, fenced code, `$math$`, `<!-- comments -->` or front
+matter is a mark, and nor is `\::` or `\{{`.
 
 The headings and list items above a card become its context, less any words that show its answer.
 
@@ -94,13 +94,13 @@ runtime keeps the program from writing to any file but the deck.
 
 A card's context is checked on every call not to contain its answer, and it's proved that no card is
 drawn without passing that check. It compares the two as they're written, as they're displayed and
-in a looser spelling. That those last two see through links, tags, highlights, case, accents and
-hyphens is only tested, as is that the rest of the context is kept. They know common Markdown, and
-not every editor's own syntax or what math looks like.
+in a looser spelling. That those last two see through links, tags, highlights, math, case, accents,
+quotes and hyphens is only tested, as is that the rest of the context is kept. They know common
+Markdown and simple TeX, and not every editor's own syntax.
 
 These are only tested, on generated input whose answer is known beforehand: finding the marks and
-their parents, following reworded and restored cards, the report and the CSV. Telling copies of a card
-apart is tested on examples, and marking cards that trade answers on generated histories too.
+their parents, following reworded and restored cards, telling copies of a card apart, the report and
+the CSV. So is marking a changed answer that goes under another id, as when two cards trade answers.
 
 Recognizing a rewording is a guess. A card that has changed a lot is reported as one retired and one
 new, and a very similar card that replaces another takes over its id. An update of 50,000 cards takes
