@@ -46,7 +46,7 @@ Reading notes:
 - Only a card's first `::` or `:::` splits it. If it has hidden phrases too, they make further cards.
 - A phrase that's marked twice in a paragraph makes one card. Where it's left unmarked, it's shown.
 - Spacing, wrapping, list markers and checkboxes aren't part of the wording. Other Markdown is kept.
-- A comment isn't part of the wording either.
+- A comment isn't part of the wording either. Only one that begins a line can run past a blank line.
 - Any kind of space sets off the colons, including a no-break space.
 - A number such as "1953." starts no list where it lines up with the paragraph or item above it,
   unless it's 1 and has text after it.
