@@ -1,21 +1,6 @@
 # Notes
 
 ## Open questions
-- **Two cards with the same question trade answers.** If "Randomized? :: yes" under one paper and
-  "Randomized? :: no" under another are both corrected, it looks just as if two unchanged cards had
-  moved. The spec asks both that these keep their identities and that changed answers are relearned.
-  We do both: the identity follows the wording, and the card is marked for relearning.
-- **When does a relearning mark end?** The spec doesn't say. If the next run cleared it, running
-  twice would lose it, so it stays until she clears it.
-- **Does "hidden phrase" cover the answers to questions and definitions?** We assume so, since a
-  heading gives those away just as well.
-- **An answer that wraps before a hidden phrase.** `Why? :: It's` with `{{hot}}` on the next line looks
-  just like a glossary whose next entry is a hidden phrase. We read it as the glossary, so here
-  wrapping does change the wording, and the second card's question is only "[...]".
-- **Is a table's card its row or its cell?** We read the row as it's written. So the bars and the
-  other cells are part of the wording, padding a cell that had none is a change, and
-  `| a :: b | c :: d |` makes one card. Reading each cell alone would mend those, but would take the
-  rest of the row from a hidden phrase, and mark the existing cards in tables for relearning once.
 - **Should marks between two dollar signs get a warning?** By Pandoc's rule `US$? :: 5$` and
   `$5 is {{cheap}} ($p$)` hold math, so they make no card, and we say nothing. `\$` mends them. A
   warning would also be given for real math such as `$x :: xs$`.
@@ -25,8 +10,6 @@
 - **How near to the answer may a context come?** It never has the whole answer. But "Hippocampus" is
   shown for "the hippocampus", and "Krebs_cycle" or "Krebs%20cycle.md" for "Krebs cycle". Masking each
   word of the answer would hide those, and much harmless context with them.
-- **Is Obsidian's `%% text %%` a comment?** We only take `<!-- -->` for one, so a mark between `%%`
-  makes a card. Leaving those out would retire such cards.
 
 ## Rules that must always hold
 1. A card that I haven't changed, and whose wording no other card shares, keeps its identity wherever
@@ -47,15 +30,21 @@ Reading notes:
 - A phrase that's marked twice in a paragraph makes one card. Where it's left unmarked, it's shown.
 - Spacing, wrapping, list markers and checkboxes aren't part of the wording. Other Markdown is kept.
 - A comment isn't part of the wording either. Only one that begins a line can run past a blank line.
+- Obsidian's `%% text %%` isn't a comment, so a mark in it makes a card.
 - Any kind of space sets off the colons, including a no-break space.
 - A number such as "1953." starts no list where it lines up with the paragraph or item above it,
   unless it's 1 and has text after it.
 - Math has balanced braces, and ends within its paragraph or item. Other dollar signs are plain text.
 - If a note begins with `---` and no blank line, all down to the next `---` is front matter.
 - Only an item's first marker is dropped, so `- - a :: b` asks "- a".
-- Indented text is never code, since outlines are indented too. Each row of a table is read alone.
+- Indented text is never code, since outlines are indented too.
+- Each row of a table is read alone, as it's written. So its bars and its other cells are part of the
+  wording, padding a cell that had none is a change, and `| a :: b | c :: d |` makes one card.
+- An answer that wraps just before a hidden phrase is read as two entries of a glossary. So
+  `Why? :: It's` with `{{hot}}` on the next line makes a second card whose question is only "[...]".
 
 Context:
+- The answers to questions and definitions are kept out of the context, just as hidden phrases are.
 - A word is masked if it has the answer anywhere in it, so the answer "no" masks "Notes".
 - The answer and its context are each compared both as they're written and as they're displayed. So
   a link, a tag or a highlight doesn't hide the answer, and a link's address can give it away. Math is
@@ -73,9 +62,11 @@ Identity:
   that no other card asks; and likeness, which has to be closer for a card that has also moved.
 - Copies of a card that have moved are told apart by the end of their path, then by their parents,
   then by their file, and last by their order, which may hand one copy's id and mark to another.
+- If two cards with the same question trade answers, each id follows its wording, and both are marked.
 - A card that has moved is marked for relearning if its question has just lost another answer nearer
   to its new place than the card itself was. For a restored card, anywhere counts.
 - Any change to an answer's wording calls for relearning, even to its case or its punctuation.
+- A relearning mark lasts until she clears it with `relearned`, however many updates come first.
 
 The deck:
 - A file that isn't a deck, or whose cards have been removed from the middle or renumbered by hand, is
