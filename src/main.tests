@@ -89,6 +89,24 @@ test "a dry run prints what a real one does, and saves nothing" with scenarios {
   })
 }
 
+test "a swap is marked by the first update of a deck that an earlier version saved" with scenarios {
+  saved = """
+    \{"cards": [
+      \{"id": 1, "retired": false, "relearn": false, "card": \{"kind": "hidden_phrase",
+        "context": "", "question": "Alpha is [...] and theta is 8-12 Hz.", "answer": "4-8 Hz",
+        "place": \{"file": "eeg.md", "parents": []}, "line": 1}},
+      \{"id": 2, "retired": false, "relearn": false, "card": \{"kind": "hidden_phrase",
+        "context": "", "question": "Alpha is 4-8 Hz and theta is [...].", "answer": "8-12 Hz",
+        "place": \{"file": "eeg.md", "parents": []}, "line": 1}}
+    ]}
+    """
+  with_notes(() => {
+    write_file("deck.json", saved)
+    write_file("notes/eeg.md", `Alpha is {{8-12 Hz}} and theta is {{4-8 Hz}}.`)
+    expect run_command(update_command).stdout.ends_with("2 reworded, 0 retired; 2 to relearn\n")
+  })
+}
+
 test "a mistaken mark gets a warning, and the rest is still drawn" with scenarios {
   with_notes(() => {
     write_file("notes/cells.md", "a ::\n\nb\u{1b}[2J :: c")

@@ -47,6 +47,43 @@ test "it says why a card with the same answer is to be relearned" {
     .has("  relearn: yes (the same question had another answer)")
 }
 
+test "hidden phrases that trade places are both to be relearned" {
+  expect last_report([
+    `eeg.md|Alpha is {{4-8 Hz}} and theta is {{8-12 Hz}}.`,
+    `eeg.md|Alpha is {{8-12 Hz}} and theta is {{4-8 Hz}}.`,
+  ])
+    == [
+      "reworded #1 eeg.md:1: Alpha is 8-12 Hz and theta is [...].",
+      "  old question: Alpha is [...] and theta is 8-12 Hz.",
+      "  relearn: 4-8 Hz (it fills another blank now)",
+      "reworded #2 eeg.md:1: Alpha is [...] and theta is 4-8 Hz.",
+      "  old question: Alpha is 4-8 Hz and theta is [...].",
+      "  relearn: 8-12 Hz (it fills another blank now)",
+      "2 cards: 0 new, 0 restored, 0 moved, 2 reworded, 0 retired; 2 to relearn",
+    ]
+}
+
+test "a phrase that keeps its number isn't, and nor is one whose item has gained a phrase" {
+  earlier = "- The order is \{\{encoding}}, then \{\{retrieval}}, then \{\{storage}}.\n"
+    + `- Spindles come in stage {{N2}}.`
+  later = "- The order is \{\{encoding}}, then \{\{storage}}, then \{\{retrieval}}.\n"
+    + `- {{Spindles}} come in sleep stage {{N2}}.`
+  expect last_report(["memory.md|{earlier}", "memory.md|{later}"]) == [
+    "reworded #1 memory.md:1: The order is [...], then storage, then retrieval.",
+    "  old question: The order is [...], then retrieval, then storage.",
+    "reworded #2 memory.md:1: The order is encoding, then storage, then [...].",
+    "  old question: The order is encoding, then [...], then storage.",
+    "  relearn: retrieval (it fills another blank now)",
+    "reworded #3 memory.md:1: The order is encoding, then [...], then retrieval.",
+    "  old question: The order is encoding, then retrieval, then [...].",
+    "  relearn: storage (it fills another blank now)",
+    "reworded #4 memory.md:2: Spindles come in sleep stage [...].",
+    "  old question: Spindles come in stage [...].",
+    "new #5 memory.md:2: [...] come in sleep stage N2.",
+    "5 cards: 1 new, 0 restored, 0 moved, 4 reworded, 0 retired; 2 to relearn",
+  ]
+}
+
 // What a reader can learn of a card from the reports.
 type Known {
   path: Text,
