@@ -1,0 +1,121 @@
+// These tests write paragraphs whose phrases' numbers are known beforehand.
+import arrays
+import ./cards { Card }
+import ./deck { Deck }
+import ./samples { File, draw }
+
+// Some begin alike, and some begin like the gap that stands in for them.
+table Phrase | text: Str {
+  short      | "θ"
+  longer     | "θ band"
+  other      | "alpha"
+  link       | "[[CA1]]"
+  cut_short  | "[...] rhythm"
+}
+
+// An elision in a quotation looks just like a gap.
+type Part = hidden(Phrase) | shown(Phrase) | elision
+type Parts = List<Part> where it.size <= 6
+type Version { file: File, is_lower: Bool, paragraphs: [Parts; 2] }
+
+const openings = ["In sleeping rats we recorded", "- Which bands? :: By convention"]
+
+fn Version.cards(self) -> List<Card> {
+  var note = if @is_lower { "\n\n" } else { "" }
+  for at, parts in @paragraphs {
+    words = parts.map(part => match part {
+      :hidden(phrase) => "\{\{{phrase.text}}}"
+      :shown(phrase) => copy phrase.text
+      :elision => "[...]"
+    })
+
+    note.add("{openings[at]} {words.join(" ")}\n\n")
+  }
+
+  draw("{@file.name}|{note}")
+}
+
+// Returns a hidden phrase's number, and how many phrases its paragraph has.
+fn Version.number_of(self, card: Card) -> (Int, Int)? {
+  if card.kind is not :hidden_phrase { return none }
+  var phrases = List<Text>()
+  for part in @paragraphs[try openings.find_where(opening => is_opened_by(card, opening))] {
+    if part is :hidden(phrase) { _ = phrases.push_unique(phrase.text) }
+  }
+
+  (1 + try phrases.find(card.answer), phrases.size)
+}
+
+fn is_opened_by(card: Card, opening: Str) -> Bool {
+  card.question.starts_with(opening.trim_prefix("- "))
+}
+
+// After an earlier version, some cards are retired, and the ids aren't in the order written.
+fn learned(earlier: Version, current: Version) -> Deck {
+  var studied = Deck().updated(earlier.cards()).updated(current.cards())
+  studied.mark_relearned(studied.entries.map(entry => entry.id))
+  studied
+}
+
+fn is_unrepeated(parts: [Part], phrase: Phrase) -> Bool {
+  parts.count(part => part == :hidden(phrase)) == 1
+}
+
+test "after any two unrepeated phrases are swapped, neither one's card is left unmarked" (
+  earlier: Version,
+  current: Version,
+  file: File,
+  is_lower: Bool,
+) {
+  was = learned(earlier, current)
+  for at, parts in current.paragraphs {
+    for second in 0..parts.size {
+      for first in 0..second {
+        (:hidden(left), :hidden(right)) = (parts[first], parts[second]) else continue
+        if not (is_unrepeated(parts, left) and is_unrepeated(parts, right)) { continue }
+        var swapped = Version { ..current, file, is_lower }
+        swapped.paragraphs[at].swap(first, second)
+        now = was.updated(swapped.cards())
+        for index, entry in was.entries {
+          is_swapped = not entry.retired
+            and is_opened_by(entry.card, openings[at])
+            and [left.text, right.text].has(entry.card.answer)
+          if is_swapped {
+            expect now.entries[index].retired or now.entries[index].relearn
+          }
+        }
+      }
+    }
+  }
+}
+
+test "a phrase that keeps its answer is marked just if it has another number, out of as many" (
+  earlier: Version,
+  current: Version,
+  later: Version,
+) {
+  was = learned(earlier, current)
+  turned = Version {
+    ..current,
+    paragraphs: arrays.map(current.paragraphs, parts => parts.reversed()),
+  }
+
+  for edited in [later, turned] {
+    now = was.updated(edited.cards())
+    for index, entry in was.entries {
+      next = now.entries[index]
+      if entry.retired or next.retired or next.card.answer != entry.card.answer { continue }
+      is_renumbered = current.number_of(entry.card) is some((old_number, old_count))
+        and edited.number_of(next.card) is some((number, count))
+        and count == old_count
+        and number != old_number
+      had_another_answer = current.cards()
+        .any(card => card.question == next.card.question and card.answer != next.card.answer)
+      if is_renumbered and next.card.question != entry.card.question {
+        expect next.relearn
+      } else if not had_another_answer {
+        expect not next.relearn
+      }
+    }
+  }
+}
