@@ -4,9 +4,6 @@
 - **Should marks between two dollar signs get a warning?** By Pandoc's rule `US$? :: 5$` and
   `$5 is {{cheap}} ($p$)` hold math, so they make no card, and we say nothing. `\$` mends them. A
   warning would also be given for real math such as `$x :: xs$`.
-- **Two hidden phrases trade places.** If `{{A}} inhibits {{B}}` is corrected to
-  `{{B}} inhibits {{A}}`, each card follows its phrase and is reported as reworded, with no mark. Marking
-  them would also mark a sentence that has only been turned around.
 - **How near to the answer may a context come?** It never has the whole answer. But "Hippocampus" is
   shown for "the hippocampus", and "Krebs_cycle" or "Krebs%20cycle.md" for "Krebs cycle". Masking each
   word of the answer would hide those, and much harmless context with them.
@@ -19,6 +16,9 @@
 4. The context that's added to a card never contains what the card hides.
 5. Every card that I marked is in the deck, once.
 6. My notes are never changed, and a run that fails or is interrupted never damages my deck.
+7. If I swap two unrepeated hidden phrases, each of their cards that keeps its id is marked for
+   relearning.
+8. A card that has kept its wording and its place never gets a new mark.
 
 ## Other rules
 Reading notes:
@@ -65,6 +65,9 @@ Identity:
 - If two cards with the same question trade answers, each id follows its wording, and both are marked.
 - A card that has moved is marked for relearning if its question has just lost another answer nearer
   to its new place than the card itself was. For a restored card, anywhere counts.
+- The hidden phrases of each entry in a glossary are numbered apart, as the entries are read apart.
+- The report only says "it fills another blank now" of a new mark that has no other reason.
+- A restored card hasn't kept its place, since it had left the notes. So it may get a new mark.
 - Any change to an answer's wording calls for relearning, even to its case or its punctuation.
 - A relearning mark lasts until she clears it with `relearned`, however many updates come first.
 

@@ -67,6 +67,15 @@ id,context,question,answer,relearn,source
 Keep deck.json, since it's the only record of the ids. The exit code is 1 if the notes or the deck
 can't be read or saved, 2 for a wrong command line, and 3 if the output was lost.
 
+## Limits
+
+**Swapped phrases.** A paragraph's or item's hidden phrases are numbered in the order written, and a
+repeated one counts only the first time. A phrase's card is marked for relearning if its question has
+changed, its paragraph has as many phrases as before, and its number is different. So a sentence that
+you only turn around is marked too. A swap isn't marked if you add or remove a phrase in the same
+update, or if it only moves a phrase's later repeat. Nor can a phrase that's just `[...]` be numbered
+reliably, since it looks like its own gap.
+
 ## What's proved, and what's tested
 
 These are proved of each update, given the cards that were drawn from the notes:
@@ -77,8 +86,10 @@ These are proved of each update, given the cards that were drawn from the notes:
   answer. That it does get its id back is only tested.
 - An active card's id only goes to a card with the same question, or to one that the program scores
   as alike. That the score tells a rewording from an unrelated card is only tested.
-- If the answer under an id changes, it's marked for relearning. No update clears a mark, or marks a
-  new card, or an active one that has kept its wording and its place.
+- If the answer under an id changes, it's marked for relearning. So is a hidden phrase that's found to
+  fill another blank. Finding that, and so marking both cards of a swap, is only tested.
+- No update clears a mark, or marks a new card, or an active one that has kept its wording and its
+  place.
 - The active cards are just the ones that were drawn, each as many times as it was drawn.
 
 These are proved of the saved deck:

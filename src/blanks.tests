@@ -1,5 +1,6 @@
 // These tests write paragraphs whose phrases' numbers are known beforehand.
 import arrays
+import random
 import ./cards { Card }
 import ./deck { Deck }
 import ./samples { File, draw }
@@ -118,4 +119,42 @@ test "a phrase that keeps its answer is marked just if it has another number, ou
       }
     }
   }
+}
+
+test "each phrase's number is found from the cards, whatever order they're in" (
+  version: Version,
+  seed: u64,
+) {
+  var shuffled = version.cards(), rng = random.new(seed)
+  rng.shuffle(edit shuffled)
+  found = Blanks(shuffled)
+  for card in shuffled {
+    expect found.filled_by(card).map(blank => (blank.number, blank.out_of))
+      == version.number_of(card)
+  }
+}
+
+fn marked_answers(earlier: Str, later: Str) -> List<Text> {
+  now = Deck().updated(draw(earlier)).updated(draw(later))
+  now.entries.filter(entry => entry.relearn).map(entry => entry.card.answer)
+}
+
+test "a sentence that's only turned around is marked too" {
+  expect marked_answers(
+    `a|{{Actin}} binds {{myosin}} in muscle`,
+    `a|In muscle, {{myosin}} binds {{Actin}}`,
+  ) == ["Actin", "myosin"]
+}
+
+test "a phrase whose question is the same isn't marked, even if it has another number" {
+  expect marked_answers(
+    `a|{{Actin}} binds {{myosin}} with ATP`,
+    `a|Actin binds {{myosin}} with {{ATP}}`,
+  ).is_empty()
+}
+
+test "the phrases of each entry in a glossary are numbered apart" {
+  earlier = `a|Cycle :: first {{sleep}}, then {{waking}}`
+  later = `a|Cycle :: first {{waking}}, then {{sleep}}` + "\n" + `ion ::: a {{charged}} atom`
+  expect marked_answers(earlier, later) == ["first waking, then sleep", "sleep", "waking"]
 }

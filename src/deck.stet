@@ -1,5 +1,6 @@
 // The deck: every card that the notes have ever had, each under its own number.
 import json { Json }
+import ./blanks { Blanks }
 import ./cards { Card }
 import ./identity
 import ./matching { Matching }
@@ -10,7 +11,7 @@ part proofs/deck
 pub data Entry {
   id: Int,
   retired: Bool,  // the card is no longer in the notes
-  relearn: Bool,  // its answer has changed since it was learned
+  relearn: Bool,  // its answer, or the blank that it fills, has changed since it was learned
   card: Card,
 }
 
@@ -41,6 +42,10 @@ pub proof fn reads_back(deck: Deck) {
 
   spec written = json.encode(deck)
   prove deck.encode() == json.pretty(written).bytes + "\n".bytes
+}
+
+pub fn Deck.active_cards(self) -> List<Card> {
+  @entries.filter_map(entry => if entry.retired { none } else { entry.card })
 }
 
 pub fn Deck.count_to_relearn(self) -> Int {
@@ -106,6 +111,18 @@ pub fn Deck.updated(self, found: [Card]) -> Deck {
     }
   }
 
+  // So is a hidden phrase that fills another blank.
+  claim every at, was in @entries {
+    if blanks.fills_another(
+      was.card,
+      Blanks(@active_cards()),
+      result.entries[at].card,
+      Blanks(found),
+    ) {
+      result.entries[at].relearn
+    }
+  }
+
   // A card that has kept its wording and its place gets no new mark, and nor does a new card.
   claim every at, was in @entries {
     if not was.retired
@@ -133,6 +150,8 @@ pub fn Deck.updated(self, found: [Card]) -> Deck {
 
   matches = identity.identify(@entries, found)
   outdated = prompts.outdated(@entries, found)
+  earlier = Blanks(@active_cards())
+  later = Blanks(found)
   var entries = List<Entry>()
   proof counts_line_up(matches, found)
   for at, entry in @entries {
@@ -142,7 +161,7 @@ pub fn Deck.updated(self, found: [Card]) -> Deck {
 
     proof next_matched(matches, found, at)
     entries.push(match matches.successors[at] {
-      some(successor) => entry.revised(found[successor], outdated)
+      some(successor) => entry.revised(found[successor], outdated, earlier, later)
       none => Entry { ..entry, retired: true }
     })
   }
@@ -167,9 +186,10 @@ pub fn Deck.updated(self, found: [Card]) -> Deck {
   Deck { entries }
 }
 
-fn Entry.revised(self, card: Card, outdated: Set<Prompt>) -> Entry {
+fn Entry.revised(self, card: Card, outdated: Set<Prompt>, earlier: Blanks, later: Blanks) -> Entry {
   has_arrived = @retired or card.place != @card.place or card.question != @card.question
   has_new_answer = card.answer != @card.answer
     or (has_arrived and prompts.replaces_an_answer(self, card, outdated))
+    or blanks.fills_another(@card, earlier, card, later)
   Entry { id: @id, retired: false, relearn: @relearn or has_new_answer, card }
 }

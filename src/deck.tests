@@ -91,10 +91,6 @@ test "a card isn't relearned for its neighbor's sake" {
   expect after(["a|p :: 1\np :: 2", "a|p :: 1"]) == ["1 a p=1", "2 a p=2 retired"]
 }
 
-fn active_cards(deck: Deck) -> List<Card> {
-  deck.entries.filter(entry => not entry.retired).map(entry => entry.card)
-}
-
 fn copies(card: Card, among: [Card]) -> Int {
   among.count(other => other.question == card.question and other.answer == card.answer)
 }
@@ -102,8 +98,8 @@ fn copies(card: Card, among: [Card]) -> Int {
 fn is_same_prompt(a: Card, b: Card) -> Bool { a.question == b.question and a.place == b.place }
 
 fn expect_rules(before: Deck, found: [Card], now: Deck) {
-  was_active = active_cards(before)
-  is_active = active_cards(now)
+  was_active = before.active_cards()
+  is_active = now.active_cards()
   expect is_active.size == found.size
   for card in found {
     expect is_active.count(other => other == card) == found.count(other => other == card)

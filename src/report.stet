@@ -1,12 +1,14 @@
 // Says what an update did to the deck.
 import ./cards { Place }
 import ./deck { Deck, Entry }
+import ./prompts { Prompt }
 
 type Change = new | restored | moved | reworded | retired
 
 // Lists each card that changed, by its id, and ends with the totals.
 pub fn describe(before: Deck, after: Deck) -> List<Text> {
   var lines = List<Text>(), all_changes = List<Change>()
+  outdated = outdated_if_needed(before, after)
   for at, entry in after.entries {
     was = before.entries.get(at)
     changed = if was is some(earlier) { changes(earlier, entry) } else { [Change.new] }
@@ -15,7 +17,10 @@ pub fn describe(before: Deck, after: Deck) -> List<Text> {
     card = entry.card
     labels = changed.map(change => change.name).join(", ")
     lines.push("{labels} #{entry.id} {card.place.file}:{card.line}: {card.question}")
-    if was is some(earlier) and not entry.retired { lines.append(details(earlier, entry)) }
+    if was is some(earlier) and not entry.retired {
+      lines.append(details(earlier, entry, outdated))
+    }
+
     all_changes.extend(changed)
   }
 
@@ -40,7 +45,18 @@ fn changes(was: Entry, now: Entry) -> List<Change> {
   })
 }
 
-fn details(was: Entry, now: Entry) -> List<Text> {
+// Says that a card has just been marked, though its own answer is the same.
+fn needs_reason(was: Entry, now: Entry) -> Bool {
+  now.relearn and not was.relearn and now.card.answer == was.card.answer
+}
+
+// Finding the outdated prompts takes a pass over every card, and few reports need them.
+fn outdated_if_needed(before: Deck, after: Deck) -> Set<Prompt> {
+  if not before.entries.any(was => needs_reason(was, after.entries[was.id - 1])) { return Set() }
+  prompts.outdated(before.entries, after.active_cards())
+}
+
+fn details(was: Entry, now: Entry, outdated: Set<Prompt>) -> List<Text> {
   var lines = List<Text>()
   if was.card.place != now.card.place {
     lines.push("  from: {path(was.card.place)}")
@@ -51,8 +67,14 @@ fn details(was: Entry, now: Entry) -> List<Text> {
   if was.card.answer != now.card.answer {
     lines.push("  old answer: {was.card.answer}")
     lines.push("  relearn: {now.card.answer}")
-  } else if now.relearn and not was.relearn {
-    lines.push("  relearn: {now.card.answer} (the same question had another answer)")
+  } else if needs_reason(was, now) {
+    reason = if prompts.replaces_an_answer(was, now.card, outdated) {
+      "the same question had another answer"
+    } else {
+      "it fills another blank now"
+    }
+
+    lines.push("  relearn: {now.card.answer} ({reason})")
   }
 
   lines

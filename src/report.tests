@@ -84,6 +84,19 @@ test "a phrase that keeps its number isn't, and nor is one whose item has gained
   ]
 }
 
+test "another blank is only given as the reason for a new mark that has no other" {
+  forward = `a|Alpha is {{slow}} and theta is {{fast}}.`
+  backward = `a|Alpha is {{fast}} and theta is {{slow}}.`
+  expect last_report([backward, forward, backward]).all(line => not line.contains("relearn: "))
+
+  // Two cards asked the question that "fast" now answers, so it takes the id of neither.
+  others = "\n\nAlpha is [...] and theta is slow. :: x\nAlpha is [...] and theta is slow. :: y"
+  expect last_report([forward + others, backward]).filter(line => line.contains("relearn: ")) == [
+    "  relearn: slow (it fills another blank now)",
+    "  relearn: fast (the same question had another answer)",
+  ]
+}
+
 // What a reader can learn of a card from the reports.
 type Known {
   path: Text,

@@ -50,3 +50,15 @@ update(cards, order, "c",
 
 assert len(run("export")) == CARDS + 1
 assert run("relearned", "2") == ["24,999 cards left to relearn"]
+
+# In a new deck, every item's two hidden phrases trade places.
+os.remove("deck.json")
+shutil.rmtree("notes")
+os.makedirs("notes")
+items = [(words(4), words(2), words(3), words(2)) for _ in range(CARDS // 2)]
+for _ in range(2):
+    with open("notes/all.md", "w") as note:
+        note.writelines("- %s {{%s}} %s {{%s}}\n" % item for item in items)
+    last = run("update", "notes")[-1]
+    items = [(start, second, middle, first) for start, first, middle, second in items]
+assert last.endswith("50,000 reworded, 0 retired; 50,000 to relearn"), last
