@@ -89,6 +89,22 @@ test "joining and masking don't spell the answer anew" {
   expect safe_context(["Wait... what", "Dots"], "...") == "Dots"
 }
 
+test "an answer is given away without its article, citations, hashtags and remarks too" {
+  answer = each(
+    "The hippocampus",
+    "Hippocampus [@okeefe1971].",
+    "the hippocampus (both sides)",
+    "**The hippocampus** (dorsal) #anatomy",
+  )
+  expect safe_context(["Hippocampus"], answer) == ""
+  expect safe_context(["Memory", "Hippocampus and sleep"], answer) == "Memory > [...] and sleep"
+}
+
+test "another answer's core masks nothing" {
+  expect safe_context(["Memory", "Hippocampus and sleep"], "The cortex [@mcclelland1995]")
+    == "Memory > Hippocampus and sleep"
+}
+
 table Scrap | text: Str {
   lower     | "a"
   upper     | "A"
