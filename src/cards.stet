@@ -1,5 +1,6 @@
 // Draws the cards from one note.
 import ./context
+import ./cores { cores_of }
 import ./marks { Kind }
 import ./outline
 
@@ -25,7 +26,12 @@ const unclosed_message = "this code or comment is never closed, so nothing below
 
 pub spec fn keeps_its_secret(card: Card) -> Bool {
   card.context.is_empty()
-    or not (card.context.contains(card.answer) or context.gives_away(card.context, card.answer))
+    or (is_kept_from(card.context, card.answer)
+      and every core in cores_of(card.answer) { is_kept_from(card.context, core) })
+}
+
+spec fn is_kept_from(shown: Str, secret: Str) -> Bool {
+  not (shown.contains(secret) or context.gives_away(shown, secret))
 }
 
 pub fn Drawn.add_note(edit self, file: Str, note: Str) {

@@ -1,6 +1,7 @@
 // Words the context that a card borrows from its parents, so that it doesn't give the answer away.
 import text_search
 import unicode
+import ./cores { cores_of }
 import ./marks { gap }
 import ./markup { Word, visible }
 
@@ -25,6 +26,9 @@ pub fn safe_context(parents: [Text], answer: Str) -> Text {
   // The context never contains the answer, either as it's written or in another spelling.
   claim result.is_empty() or not result.contains(answer)
   claim result.is_empty() or not gives_away(result, answer)
+
+  // Nor does it contain the answer's core.
+  claim result.is_empty() or every core in cores_of(answer) { not gives_away(result, core) }
 
   secrets = secrets_of(answer)
   titles = parents.map(title => mask(title, secrets)).filter(title => title != gap and title != "")

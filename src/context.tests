@@ -195,14 +195,8 @@ fn terms_left(context: Str) -> List<Term?> {
   left
 }
 
-test "just the words that show the answer are masked, however either is dressed" (
-  title: List<Span>,
-  first: Span,
-  second: Span?,
-) {
-  answer: List<Span> = if second is some(span) { [first, span] } else { [first] }
-  secret = terms(answer)
-  seen = terms(title)
+// Lists what `terms_left` should find in a title that had the terms in `seen`.
+fn terms_to_keep(seen: [Term], secret: [Term]) -> List<Term?> {
   starts = List.filled_by(seen.size, at => seen[at..].first_items(secret.size) == secret)
   var expected = List<Term?>()
   for at, term in seen {
@@ -213,6 +207,60 @@ test "just the words that show the answer are masked, however either is dressed"
     }
   }
 
+  expected
+}
+
+test "just the words that show the answer are masked, however either is dressed" (
+  title: List<Span>,
+  first: Span,
+  second: Span?,
+) {
+  answer: List<Span> = if second is some(span) { [first, span] } else { [first] }
+  expected = terms_to_keep(terms(title), terms(answer))
   context = safe_context(["On {written(title)}".trim()], written(answer))
   expect context.starts_with("On") and terms_left(context) == expected
+}
+
+table Article | text: Str {
+  definite    | "the"
+  capital     | "The"
+  shouted     | "THE"
+  indefinite  | "a"
+  letter      | "A"
+  vowel       | "An"
+}
+
+// The terms in these aren't part of the core, so they mask nothing.
+table Aside | text: Str {
+  citation  | "[@krebs1937]"
+  citations | "[@a, p. 3; @b (yeast)]"
+  hashtag   | "#yeast/cycle"
+  remark    | "(yeast)"
+  nested    | "(in (some) yeast, see #3 [@b].)"
+}
+
+type Asides = List<Aside> where it.size <= 3
+
+test "just the words that show an answer's core are masked, whatever is around it" (
+  title: List<Span>,
+  article: Article?,
+  core: Span,
+  asides: Asides,
+  has_full_stop: Bool,
+  dressed: [u8; 2],
+) {
+  var parts = core.words().map(word => copy word.term.spellings[word.spelling])
+  if article is some(word) { parts.insert(0, word.text) }
+  parts.extend(asides.map(aside => copy aside.text))
+
+  // The dress goes around any run of the answer's parts.
+  ends = dressed.map(end => Int(end) % parts.size).sorted()
+  parts[ends[0]].insert(0, core.dress.opener)
+  parts[ends[1]].add(core.dress.closer)
+  answer = parts.join(" ") + if has_full_stop { "." } else { "" }
+
+  spans = title + [Span { ..core, dress: :bare }]
+  context = safe_context(["On {written(spans)}"], answer)
+  expect context.starts_with("On")
+    and terms_left(context) == terms_to_keep(terms(spans), terms([core]))
 }
