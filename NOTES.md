@@ -4,16 +4,13 @@
 - **Should marks between two dollar signs get a warning?** By Pandoc's rule `US$? :: 5$` and
   `$5 is {{cheap}} ($p$)` hold math, so they make no card, and we say nothing. `\$` mends them. A
   warning would also be given for real math such as `$x :: xs$`.
-- **How near to the answer may a context come?** It never has the whole answer. But "Hippocampus" is
-  shown for "the hippocampus", and "Krebs_cycle" or "Krebs%20cycle.md" for "Krebs cycle". Masking each
-  word of the answer would hide those, and much harmless context with them.
 
 ## Rules that must always hold
 1. A card that I haven't changed, and whose wording no other card shares, keeps its identity wherever
    I move it.
 2. No identity ever goes to two cards, even after its card has been retired.
 3. If a card's answer changes, it's marked for relearning until I say that I've relearned it.
-4. The context that's added to a card never contains what the card hides.
+4. The context that's added to a card never contains its answer, or its answer's core.
 5. Every card that I marked is in the deck, once.
 6. My notes are never changed, and a run that fails or is interrupted never damages my deck.
 7. If I swap two unrepeated hidden phrases, each of their cards that keeps its id is marked for
@@ -50,6 +47,8 @@ Context:
   a link, a tag or a highlight doesn't hide the answer, and a link's address can give it away. Math is
   displayed as its letters and symbols without their layout, so `$\alpha_1$` masks "α1", but
   `$\frac{1}{2}$` doesn't mask "½".
+- In finding a core, a full stop may follow any citation, hashtag or remark, and `#1` is a hashtag.
+  Emphasis, backticks, double quotes and square brackets other than a citation's don't get in the way.
 - A parent that's a question or a definition lends only its left side.
 - A card's context is worked out afresh by each update, and a change to it alone isn't reported.
 - The deck's `place` and the CSV's `source` say where a card is. They aren't context, and aren't masked.

@@ -19,7 +19,8 @@ glossary, so a line with a hidden phrase is also read apart from a line with col
 space on both sides. Nothing in `` `code` ``, fenced code, `$math$`, `<!-- comments -->` or front
 matter is a mark, and nor is `\::` or `\{{`.
 
-The headings and list items above a card become its context, less any words that show its answer.
+The headings and list items above a card become its context, less any words that show its answer
+or its answer's core, as "Hippocampus" does for `The hippocampus [@okeefe1971].`
 
 ## Using it
 
@@ -76,6 +77,13 @@ you only turn around is marked too. A swap isn't marked if you add or remove a p
 update, or if it only moves a phrase's later repeat. Nor can a phrase that's just `[...]` be numbered
 reliably, since it looks like its own gap.
 
+**An answer's core** is what's left of it, as written or as displayed, without a first word "the", "a"
+or "an", and without any run of `[@citations]`, `#hashtags` and `(remarks)` at its end, each after a
+space, with or without a final full stop. If nothing is left, as of `A (adenine)`, only the whole
+answer is masked. Other near matches may still show: "Hippocampus" for "dorsal hippocampus" or
+"hippocampi", and "Krebs_cycle" for "Krebs cycle". A short core masks every word that has it, so
+"a cell" masks "Excellent".
+
 ## What's proved, and what's tested
 
 These are proved of each update, given the cards that were drawn from the notes:
@@ -103,11 +111,12 @@ Those proofs stop where the bytes are handed to the library call that replaces t
 get there, and that the deck survives a crash, a full disk or two runs at once, is only tested. The
 runtime keeps the program from writing to any file but the deck.
 
-A card's context is checked on every call not to contain its answer, and it's proved that no card is
-drawn without passing that check. It compares the two as they're written, as they're displayed and
-in a looser spelling. That those last two see through links, tags, highlights, math, case, accents,
-quotes and hyphens is only tested, as is that the rest of the context is kept. They know common
-Markdown and simple TeX, and not every editor's own syntax.
+A card's context is checked on every call not to contain its answer or the core that was found in it,
+and it's proved that no card is drawn without passing that check. Finding the core is only tested.
+The check compares them as they're written, as they're displayed and in a looser spelling. That those
+last two see through links, tags, highlights, math, case, accents, quotes and hyphens is only tested,
+as is that the rest of the context is kept. They know common Markdown and simple TeX, and not every
+editor's own syntax.
 
 These are only tested, on generated input whose answer is known beforehand: finding the marks and
 their parents, following reworded and restored cards, telling copies of a card apart, the report and

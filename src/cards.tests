@@ -29,6 +29,12 @@ test "each card's context hides that card's own answer" {
   ]
 }
 
+test "it hides the answer's core too, and the card's wording is kept whole" {
+  note = "# Hippocampus and sleep\nDamage to \{\{the hippocampus (both sides)}} causes amnesia."
+  expect draw(note).cards.map(card => "{card.context}: {card.question} {card.answer}")
+    == ["[...] and sleep: Damage to [...] causes amnesia. the hippocampus (both sides)"]
+}
+
 test "a heading may be a card, and isn't its own context" {
   expect draw("# Cells\n## The \{\{Krebs}} cycle\nWhere? :: Matrix").cards.map(card => card.context)
     == ["Cells", "Cells > The Krebs cycle"]

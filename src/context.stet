@@ -30,7 +30,15 @@ pub fn safe_context(parents: [Text], answer: Str) -> Text {
   // Nor does it contain the answer's core.
   claim result.is_empty() or every core in cores_of(answer) { not gives_away(result, core) }
 
-  secrets = secrets_of(answer)
+  // The whole answer goes first, so that its article is masked along with its core.
+  cores = cores_of(answer)
+  var secrets = secrets_of(answer)
+  for at, core in cores {
+    invariant covers(secrets, answer) and every done in cores[..at] { covers(secrets, done) }
+
+    secrets.append(secrets_of(core))
+  }
+
   titles = parents.map(title => mask(title, secrets)).filter(title => title != gap and title != "")
 
   // The answer may still run across two titles, or be part of a gap. Then outer titles are dropped.
@@ -42,10 +50,21 @@ pub fn safe_context(parents: [Text], answer: Str) -> Text {
   ""
 }
 
-// The answer as it's written or as it's displayed, and the looser spelling that gives that away.
+// The answer or its core, as written or as displayed, and the looser spelling that gives that away.
 type Secret { exact: Text, giveaway: Text }
 
+spec fn covers(secrets: [Secret], phrase: Str) -> Bool {
+  has_secret(secrets, phrase)
+    and (visible(phrase).is_empty() or has_secret(secrets, visible(phrase)))
+}
+
+spec fn has_secret(secrets: [Secret], exact: Str) -> Bool {
+  any secret in secrets { secret.exact == exact and secret.giveaway == giveaway(exact) }
+}
+
 fn secrets_of(answer: Str) -> List<Secret> {
+  claim covers(result, answer)
+
   var secrets: List<Secret> = [Secret { exact: answer, giveaway: giveaway(answer) }]
   seen = visible(answer)
   if seen != answer and not seen.is_empty() {

@@ -100,6 +100,10 @@ test "an answer is given away without its article, citations, hashtags and remar
   expect safe_context(["Memory", "Hippocampus and sleep"], answer) == "Memory > [...] and sleep"
 }
 
+test "the whole answer is still masked as one" {
+  expect safe_context(["The hippocampus and sleep"], "The hippocampus") == "[...] and sleep"
+}
+
 test "another answer's core masks nothing" {
   expect safe_context(["Memory", "Hippocampus and sleep"], "The cortex [@mcclelland1995]")
     == "Memory > Hippocampus and sleep"
