@@ -118,6 +118,31 @@ test "a mistaken mark gets a warning, and the rest is still drawn" with scenario
   })
 }
 
+const dollar_warning = `a mark between dollar signs is read as math; write \$ for a dollar sign`
+
+test "so does a hidden phrase that's lost between dollar signs" with scenarios {
+  with_notes(() => {
+    lost = `- Paying $20 raised {{effort}} ($p < .05$).`
+    kept = `- Paying \$5 raised {{speed}} ($p < .01$).`
+    write_file("notes/cells.md", "{lost}\n{kept}\n")
+    expect run_command(update_command) == CommandResult {
+      stdout: "new #1 cells.md:2: Paying \\$5 raised [...] ($p < .01$).\n"
+        + "1 card: 1 new, 0 restored, 0 moved, 0 reworded, 0 retired; 0 to relearn\n",
+      stderr: "notecards: cells.md:1: {dollar_warning}\n",
+    }
+  })
+}
+
+test "and so do colons" with scenarios {
+  with_notes(() => {
+    write_file("notes/cells.md", "Cost per scan in US$? :: 500$\n")
+    expect run_command(update_command) == CommandResult {
+      stdout: "0 cards: 0 new, 0 restored, 0 moved, 0 reworded, 0 retired; 0 to relearn\n",
+      stderr: "notecards: cells.md:1: {dollar_warning}\n",
+    }
+  })
+}
+
 test "notes that can't be read retire nothing" with scenarios {
   with_edited_notes(() => {
     saved = read_file("deck.json")
