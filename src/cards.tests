@@ -52,5 +52,5 @@ test "just the cards that were marked are drawn, each once and with its parents"
   style: Style,
 ) {
   written = writer.write("cells.md", pieces, style)
-  expect draw(written.text) == Drawn { cards: written.cards }
+  expect draw(written.text) == Drawn { cards: written.cards, warnings: written.warnings }
 }

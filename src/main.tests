@@ -2,7 +2,7 @@
 import server/scenarios { CommandResult, check_all_or_nothing, check_concurrent }
 import server/scenarios { read_file, run_command, write_file }
 import ./cards { Card }
-import ./writer { Piece, Style }
+import ./writer { Piece, Style, dollar_warning }
 
 const cells = "# Cells\n\nWhat makes ATP? :: Mitochondria\n\nosmosis ::: diffusion of water\n"
 const update_command = "update notes --deck deck.json"
@@ -55,10 +55,14 @@ test "the saved deck has the cards of every note, and the notes are left as they
   contents: [Pieces; 3],
   style: Style,
 ) with scenarios {
-  var files = List<(Text, List<u8>)>(), marked = List<Card>()
+  var files = List<(Text, List<u8>)>(), marked = List<Card>(), warned = ""
   for at, name in ["a.md", "b/c/d é.markdown", "e.TXT"] {
     written = writer.write(name, contents[at], style)
     marked.extend(written.cards)
+    for warning in written.warnings {
+      warned.add("notecards: {name}:{warning.line else 0}: {warning.message}\n")
+    }
+
     for path in [name, ".git/{name}", "b/.{at}.md", "{name}~"] {
       files.push(("notes/{path}", copy written.text.bytes))
     }
@@ -67,7 +71,7 @@ test "the saved deck has the cards of every note, and the notes are left as they
   scenarios.run(main, autostart: false, files: files.map(x => (x.0[..], x.1[..])), () => {
     for _ in 0..2 {
       result = run_command("update notes --deck notes/deck.json")
-      expect result.exit_code == 0 and result.stderr == ""
+      expect result.exit_code == 0 and result.stderr == warned
       saved = deck.decode(read_file("notes/deck.json") else "")
       expect saved.entries.map(entry => entry.card) == marked
       expect saved.entries.all(entry => not entry.retired and not entry.relearn)
@@ -117,8 +121,6 @@ test "a mistaken mark gets a warning, and the rest is still drawn" with scenario
     expect not result.stdout.contains("\u{1b}")
   })
 }
-
-const dollar_warning = `a mark between dollar signs is read as math; write \$ for a dollar sign`
 
 test "so does a hidden phrase that's lost between dollar signs" with scenarios {
   with_notes(() => {

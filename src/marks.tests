@@ -1,3 +1,5 @@
+import ./writer { dollar_warning }
+
 fn cards(block: Str) -> List<Text> {
   read(block, 1).drafts.map(draft => "{draft.question} = {draft.answer}")
 }
@@ -46,6 +48,7 @@ test "code, math and escapes hold no marks" {
     "std::vector, a:: b and a :::: b",
     "`f :: Int` and `` ` \{\{x}} ``",
     `$x^{{2}}$ and $$ a :: b $$`,
+    `$\frac{{a}}{b}$, $:: a$ and $a ::$`,
     `\{{x}} and a \:: b`,
   )
   expect read(block, 1) == Marked { title: block }
@@ -125,6 +128,67 @@ test "a mark that makes no card gets a warning" {
   expect mistakes(`a {{ }}`) == [:empty_phrase]
   expect mistakes(`a {{b and {{c}}`) == [:unclosed_phrase]
   expect cards(`a {{b and {{c}}`) == [`a {{b and [...] = c`]
+}
+
+table Inner  | text: Str     | has_colons: Bool {
+  word       | "cost"        | false
+  line_break | "\nmore"      | false
+  one_way    | ":: a"        | true
+  two_way    | "::: a"       | true
+  wide_space | "a\u{a0}:: b" | true
+  unspaced   | "a::b c:: d"  | false
+  too_many   | ":::: a"      | false
+  escaped    | `\:: a`       | false
+  code       | "`a :: b`"    | false
+  comment    | "<!-- :: -->" | false
+  phrase     | `{{a}}`       | false
+  hidden     | `{{a :: b}}`  | false
+  fraction   | `\frac{a}{b}` | false
+}
+
+// Colons in a hidden phrase wouldn't be a mark even without the math.
+table Setting | before: Str | after: Str | reads_colons: Bool | reads_math: Bool {
+  prose       | "In US"     | " now"     | true               | true
+  answer      | "Why? :: "  | ""         | true               | true
+  phrase      | `It's {{`   | `}}`       | false              | true
+  comment     | "<!-- "     | " -->"     | false              | false
+  code        | "`` "       | " ``"      | false              | false
+}
+
+test "just the math that may be hiding a mark gets a warning" (
+  setting: Setting,
+  is_double: Bool,
+  starts_with_digit: Bool,
+  inner: List<Inner>,
+) {
+  if setting is :comment and inner.has(:comment) { return }  // Comments don't nest.
+  dollars = if is_double { "$$" } else { "$" }
+  start = if starts_with_digit { "20" } else { "x" }
+  math = ([start] + inner.map(part => part.text)).join(" ")
+  marked = read("{setting.before}{dollars}{math}{dollars}{setting.after}", 7)
+
+  is_suspect = (setting.reads_colons and inner.any(part => part.has_colons))
+    or (setting.reads_math and starts_with_digit and math.contains("\{\{"))
+  expected = List.filled(Int(is_suspect and not is_double), (7, dollar_warning))
+  expect marked.warnings.map(warning => (warning.line, warning.mistake.message)) == expected
+  expect marked.drafts.size == Int(setting is :answer | :phrase)
+}
+
+table Money | text: Str {
+  word      | "cost"
+  price     | "$20"
+  late      | "500$"
+  currency  | "US$?"
+  math      | "($p < .05$)"
+  colons    | "::"
+}
+
+test "a question is never lost to single dollar signs without a warning" (words: List<Money>) {
+  text = words.map(word => word.text).join(" ")
+  marked = read(text, 1)
+  if cards(text.replace("$", `\$`)).size > marked.drafts.size {
+    expect marked.warnings.any(warning => warning.mistake.message == dollar_warning)
+  }
 }
 
 test "a block lends its words without its marks or its answer" {

@@ -1,5 +1,5 @@
 // Writes notes whose cards are known beforehand. It uses nothing of the code that reads them.
-import ./cards { Card, Place }
+import ./cards { Card, Place, Warning }
 import ./marks { Kind }
 
 // What a block says. Each N becomes the block's number, so that no two blocks are alike.
@@ -95,13 +95,16 @@ pub data Style {
   line_end: LineEnd,
 }
 
-pub data Written { text: Text, cards: List<Card> }
+pub data Written { text: Text, cards: List<Card>, warnings: List<Warning> }
+
+pub const dollar_warning = `a mark between dollar signs is read as math; write \$ for a dollar sign`
 
 type Writer {
   file: Text,
   indent: Text,
   lines: List<Text> = [],
   cards: List<Card> = [],
+  warnings: List<Warning> = [],
   headings: List<Text?> = [],  // by level
   items: List<Text> = [],
   above: Form? = none,
@@ -119,7 +122,11 @@ pub fn write(file: Str, pieces: [Piece], style: Style) -> Written {
   margin = if style.is_quoted { "> " } else { "" }
   lines = front_matter + writer.lines[front_matter.size..].map(line => "{margin}{line}")
   start = if style.has_byte_order_mark { "\u{feff}" } else { "" }
-  Written { text: start + lines.join(style.line_end.text), cards: writer.cards }
+  Written {
+    text: start + lines.join(style.line_end.text),
+    cards: writer.cards,
+    warnings: writer.warnings,
+  }
 }
 
 fn Writer.add(edit self, piece: Piece) {
@@ -194,6 +201,10 @@ fn Writer.add_block(edit self, marker: Str, content: Content, wrap: Wrap?) -> Te
       place: Place { file: @file, parents },
       line,
     })
+  }
+
+  if content is :not_marks {
+    @warnings.push(Warning { file: @file, line, message: dollar_warning })
   }
 
   // A hidden phrase on the line below some colons would be the next entry of a glossary.
