@@ -1,9 +1,7 @@
 # Notes
 
 ## Open questions
-- **Should marks between two dollar signs get a warning?** By Pandoc's rule `US$? :: 5$` and
-  `$5 is {{cheap}} ($p$)` hold math, so they make no card, and we say nothing. `\$` mends them. A
-  warning would also be given for real math such as `$x :: xs$`.
+None.
 
 ## Rules that must always hold
 1. A card that I haven't changed, and whose wording no other card shares, keeps its identity wherever
@@ -23,6 +21,7 @@ Reading notes:
   skipped, and links are skipped with a warning.
 - If a note can't be read or isn't UTF-8, the run fails, since skipping it would retire its cards.
 - A mark that makes no card, such as an unclosed `{{`, gets a warning, and the run still succeeds.
+- A warning gives the first line of its paragraph, item or glossary entry.
 - Only a card's first `::` or `:::` splits it. If it has hidden phrases too, they make further cards.
 - A phrase that's marked twice in a paragraph makes one card. Where it's left unmarked, it's shown.
 - Spacing, wrapping, list markers and checkboxes aren't part of the wording. Other Markdown is kept.

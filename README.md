@@ -84,6 +84,13 @@ answer is masked. Other near matches may still show: "Hippocampus" for "dorsal h
 "hippocampi", and "Krebs_cycle" for "Krebs cycle". A short core masks every word that has it, so
 "a cell" masks "Excellent".
 
+**Dollar signs.** Two of them may make math of what's between, as in `US$? :: 500$`, so write `\$` for
+a dollar sign. Math between single dollar signs gets a warning if it holds colons that would
+otherwise be a mark, or if it begins with a digit and holds `{{`. It stays math, and the run still
+succeeds. Real math such as `$x :: xs$` or `$2^{{n}}$` gets the warning too. There's none between
+double dollar signs, or for a hidden phrase in math that begins some other way, so the card in
+`US$? It's {{cheap}} at 5$` is still lost without a word.
+
 ## What's proved, and what's tested
 
 These are proved of each update, given the cards that were drawn from the notes:
@@ -119,8 +126,9 @@ as is that the rest of the context is kept. They know common Markdown and simple
 editor's own syntax.
 
 These are only tested, on generated input whose answer is known beforehand: finding the marks and
-their parents, following reworded and restored cards, telling copies of a card apart, the report and
-the CSV. So is marking a changed answer that goes under another id, as when two cards trade answers.
+their parents, the warnings, following reworded and restored cards, telling copies of a card apart,
+the report and the CSV. So is marking a changed answer that goes under another id, as when two cards
+trade answers.
 
 Recognizing a rewording is a guess. A card that has changed a lot is reported as one retired and one
 new, and a very similar card that replaces another takes over its id. An update of 50,000 cards takes

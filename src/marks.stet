@@ -11,6 +11,7 @@ pub table Mistake | message: Str {
   empty_phrase    | `"{{}}" hides nothing, so it makes no card`
   no_question     | "nothing comes before the colons, so they make no card"
   no_answer       | "nothing comes after the colons, so they make no card"
+  mark_in_math    | `a mark between dollar signs is read as math; write \$ for a dollar sign`
 }
 
 pub data Warning { line: Int, mistake: Mistake }
@@ -102,6 +103,7 @@ fn Marked.add_hidden_phrases(edit self, passage: Passage) {
       }
       :hidden(phrase) => _ = phrases.add(phrase)
       :unclosed => @warnings.push(Warning { line, mistake: :unclosed_phrase })
+      :mark_in_math => @warnings.push(Warning { line, mistake: :mark_in_math })
       :words(_) | :separator(_) => {}
     }
   }
@@ -120,6 +122,7 @@ fn wording(passage: [Token], hiding: Str? = none) -> Text {
       :hidden(words) | :words(words) => words
       :separator(separator) => separator.spelling
       :unclosed => "\{\{"
+      :mark_in_math => ""
     })
   }
 

@@ -54,6 +54,11 @@ test "code, math and escapes hold no marks" {
   expect read(block, 1) == Marked { title: block }
 }
 
+test "math that gets a warning is still part of the wording" {
+  expect cards("Cons? :: $x :: xs$") == ["Cons? = $x :: xs$"]
+  expect cards(`It's {{$2^{{n}}$}}.`) == [`It's [...]. = $2^{{n}}$`]
+}
+
 test "a comment is no part of a card" {
   expect cards("a :: b <!-- check this -->") == ["a = b"]
   expect cards("<!-- a :: b -->").is_empty()

@@ -6,13 +6,18 @@ pub table Separator | spelling: Str {
   two_way           | ":::"
 }
 
-pub type Token = words(Text) | hidden(Text) | separator(Separator) | unclosed
+pub type Token =
+  | words(Text)
+  | hidden(Text)
+  | separator(Separator)
+  | unclosed
+  | mark_in_math  // has no text, and follows the token that has the math
 
 // Code, math or a hidden phrase that wraps counts as part of the line where it begins.
 pub data Line { number: Int, tokens: List<Token> = [] }
 
 // Something that was found in the text, and the position just after it.
-type Found { token: Token, end: Size }
+type Found { token: Token, end: Size, has_mark_in_math: Bool = false }
 
 pub fn scan(block: Str, first_line: Int) -> List<Line> {
   var lines = List<Line>(), line = Line { number: first_line }
@@ -25,9 +30,10 @@ pub fn scan(block: Str, first_line: Int) -> List<Line> {
       lines.push(replace(edit line, Line { number }))
       words_start = at
       line_start = at
-    } else if token_at(block, at) is some(found) {
+    } else if (token_at(block, at) else suspect_math_at(block, at)) is some(found) {
       line.tokens.push(:words(block[words_start..at]))
       line.tokens.push(found.token)
+      if found.has_mark_in_math { line.tokens.push(:mark_in_math) }
       at = found.end
       words_start = at
     } else {
@@ -70,10 +76,11 @@ fn separator_at(text: Str, at: Size) -> Found? {
 fn phrase_at(text: Str, at: Size) -> Found? {
   if not text.bytes[at..].starts_with("\{\{") { return none }
   start = at + 2
-  var phrase = "", words_start = start, end = start, depth = 0
+  var phrase = "", words_start = start, end = start, depth = 0, has_mark_in_math = false
   while end < text.size {
     if depth == 0 and text.bytes[end..].starts_with("}}") {
-      return Found { token: :hidden(tidy(phrase + text[words_start..end])), end: end + 2 }
+      phrase.add(text[words_start..end])
+      return Found { token: :hidden(tidy(phrase)), end: end + 2, has_mark_in_math }
     }
 
     if comment_at(text, end) is some(comment) {
@@ -86,10 +93,42 @@ fn phrase_at(text: Str, at: Size) -> Found? {
     if text.bytes[end..].starts_with("\{\{") { break }
     if text[end] == '{' { depth += 1 }
     if text[end] == '}' and depth > 0 { depth -= 1 }
+
+    // Colons in a phrase are never a mark, so only braces make its math suspect.
+    if single_math_end(text, end) is some(close) and is_price_before_phrase(text[end..close]) {
+      has_mark_in_math = true
+    }
+
     end = step_over(text, end)
   }
 
   Found { token: :unclosed, end: start }
+}
+
+// Finds math that may only be two dollar signs in prose, with a mark between them.
+fn suspect_math_at(text: Str, at: Size) -> Found? {
+  end = try single_math_end(text, at)
+  math = text[at..end]
+  if not (is_price_before_phrase(math) or has_separator(text, at + 1, end - 1)) { return none }
+  Found { token: :words(math), end, has_mark_in_math: true }
+}
+
+fn single_math_end(text: Str, at: Size) -> Size? {
+  if text[at] == '$' and text.get(at + 1) != '$' { math_end(text, at) } else { none }
+}
+
+// Real math has doubled braces too, but seldom begins with a digit.
+fn is_price_before_phrase(math: Str) -> Bool { math[1].is_digit() and math.contains("\{\{") }
+
+fn has_separator(text: Str, start: Size, end: Size) -> Bool {
+  var at = start
+  while at < end {
+    found = token_at(text, at)
+    if found?.token is some(:separator(_)) { return true }
+    at = found?.end else step_over(text, at)
+  }
+
+  false
 }
 
 // Returns the position after one byte, or after all of an escape, some code or some math, since
