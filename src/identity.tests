@@ -78,6 +78,27 @@ test "a card that has also moved has to be more alike" {
   expect ids(earlier, "b|Which organelle makes ATP? :: Mitochondria") == [0]
 }
 
+test "another drug's dose doesn't take the id of a card under another heading" {
+  earlier = "drugs.md|# Trial 1\nDose of caffeine given? :: 200 mg"
+  expect ids(earlier, "drugs.md|# Trial 2\nDose of modafinil given? :: 100 mg") == [0]
+}
+
+// Each edit falls short of just one limit at the next distance: the total's, or the question's.
+test "the further a card has moved, the less of it may have changed" {
+  (edited, reach) = each(
+    ("Dose of modafinil given? :: 5 mg", 0),
+    ("Which drug was given? :: 200 mg", 0),
+    ("Dose of modafinil given? :: 100 mg", 1),
+    ("How much caffeine? :: 200 mg", 1),
+    ("Dose of caffeine taken? :: 250 mg", 2),
+    ("Dose of modafinil given? :: 200 mg", 2),
+    ("Dose of caffeine taken? :: 100 mg", 3),
+  )
+  (place, distance) = each(("a|# X", 1), ("a|# Y", 2), ("b|# X", 2), ("b|# Y", 3))
+  expect ids("a|# X\nDose of caffeine given? :: 200 mg", "{place}\n{edited}")
+    == [Int(distance <= reach)]
+}
+
 test "both directions of a definition survive a change to either side" {
   earlier = "a|osmosis ::: diffusion of water through a membrane"
   expect ids(earlier, "a|osmosis ::: solvent flowing toward more solute") == [1, 2]

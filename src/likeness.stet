@@ -12,6 +12,11 @@ table Distance | min_total: Int | min_question: Int | bonus: Int {
   far          | 140            | 60                | 0
 }
 
+// A card that has moved has to be more alike, in total and in its question, and more so if it's
+// far.
+claim Distance.same_place.min_total < Distance.nearby.min_total < Distance.far.min_total
+claim Distance.same_place.min_question < Distance.nearby.min_question < Distance.far.min_question
+
 // Unrelated cards share short answers, such as "yes" or a year, but seldom one of this many
 // letters.
 const telling_answer_size = 20
