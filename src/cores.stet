@@ -1,5 +1,5 @@
 // Finds an answer's core, which is what's left without its article and the asides at its end.
-import ./markup { visible }
+import ./markup { Word }
 import ./tokens { tidy }
 
 const articles = ["the", "a", "an"]
@@ -59,11 +59,11 @@ fn opener_of_last(text: Str, opener: u8, closer: u8) -> Size? {
   none
 }
 
-// What's displayed, without the emphasis, backticks, quotes and links' brackets that `visible`
+// What's displayed, without the emphasis, backticks, quotes and links' brackets that `markup`
 // leaves around words. Any square brackets but a citation's may be a link's. A lone mark, as in
 // "A* search", is no emphasis.
 fn undressed(answer: Str) -> Text {
-  seen = visible(answer)
+  seen = markup.words(answer).map(as_typeset).join(" ")
   paired = ["*", "_", "`"].filter(mark => seen.count(mark) > 1).join("")
   var plain = "", rest = seen[..], brackets_shown = List<Bool>()
   while rest.next_char() is some(char) {
@@ -80,4 +80,10 @@ fn undressed(answer: Str) -> Text {
   }
 
   tidy(plain)
+}
+
+// `tex` puts a space after the name in $\exp(x)$, which mustn't make a remark of its argument.
+fn as_typeset(word: Word) -> Text {
+  is_tight_math = word.written.has('$') and not word.written.contains(" (")
+  if is_tight_math { word.seen.replace(" (", "(") } else { word.seen }
 }

@@ -10,6 +10,7 @@ test cores_of {
   "**The cell** (dorsal)"              => ["**The cell**", "cell"]
   "[[The cell (biology)]] [@a]"        => ["[[The cell (biology)]]", "cell"]
   "[cell #3](cell.md)"                 => ["cell"]
+  `$\text{ATP (fuel)}$`                => ["ATP"]
   "“The cell” <i>(dorsal)</i>"         => ["cell"]
 }
 
@@ -21,6 +22,8 @@ test "an answer has no other core if it only seems to have an article or an asid
     "A* search",
     "A. thaliana",
     "f(x)",
+    `$\exp(x)$`,
+    `$\sin\left(x\right)$`,
     "the_end",
     "C#",
     "the#",
