@@ -1,7 +1,11 @@
 # Notes
 
 ## Open questions
-None.
+- **Is a glossary one paragraph, when its hidden phrases are numbered?** We number each entry's apart,
+  since the entries are read apart, and a deck doesn't say which were in one paragraph. A phrase that's
+  swapped with another entry's is marked as a changed answer.
+- **Has a restored card "kept its place"?** We say no, since it had left the notes. So one that comes
+  back to its old place is still marked if its question has just lost another answer, as rule 3 asks.
 
 ## Rules that must always hold
 1. A card that I haven't changed, and whose wording no other card shares, keeps its identity wherever
@@ -63,13 +67,11 @@ Identity:
 - If two cards with the same question trade answers, each id follows its wording, and both are marked.
 - A card that has moved is marked for relearning if its question has just lost another answer nearer
   to its new place than the card itself was. For a restored card, anywhere counts.
-- The hidden phrases of each entry in a glossary are numbered apart, as the entries are read apart.
 - The report only says "it fills another blank now" of a new mark that has no other reason.
-- A restored card hasn't kept its place, since it had left the notes. So it may get a new mark.
 - Any change to an answer's wording calls for relearning, even to its case or its punctuation.
 - A relearning mark lasts until she clears it with `relearned`, however many updates come first.
 
 The deck:
 - A file that isn't a deck, or whose cards have been removed from the middle or renumbered by hand, is
-  refused and left alone. Cards removed from its end can't be noticed, and their ids are used again.
+  refused and left alone.
 - A deck inside the notes folder can't have a note's extension.

@@ -77,6 +77,11 @@ you only turn around is marked too. A swap isn't marked if you add or remove a p
 update, or if it only moves a phrase's later repeat. Nor can a phrase that's just `[...]` be numbered
 reliably, since it looks like its own gap.
 
+**A correction goes unmarked where it looks just like a move or a restored card.** If one heading has
+`{{A}} inhibits {{B}}` and another has `{{B}} inhibits {{A}}`, swapping both only moves their cards.
+If the two sentences differ by a word, it may pass for rewording each into the other. And if a swap
+brings back the wording of retired cards, they're restored as they were.
+
 **An answer's core** is what's left of it, as written or as displayed, without a first word "the", "a"
 or "an", and without any run of `[@citations]`, `#hashtags` and `(remarks)` at its end, each after a
 space, with or without a final full stop. If nothing is left, as of `A (adenine)`, only the whole
@@ -91,6 +96,9 @@ succeeds. Real math such as `$x :: xs$` or `$2^{{n}}$` gets the warning too. The
 double dollar signs, or for a hidden phrase in math that begins some other way, so the card in
 `US$? It's {{cheap}} at 5$` is still lost without a word.
 
+**Cutting cards from the end of the deck by hand frees their ids.** Nothing can notice it, so the next
+new cards get those ids. Delete a card from your notes instead, which retires it.
+
 ## What's proved, and what's tested
 
 These are proved of each update, given the cards that were drawn from the notes:
@@ -101,6 +109,8 @@ These are proved of each update, given the cards that were drawn from the notes:
   answer. That it does get its id back is only tested.
 - An active card's id only goes to a card with the same question, or to one that the program scores
   as alike. That the score tells a rewording from an unrelated card is only tested.
+- The limits on that score are higher for a card that has moved, and higher again if it has moved
+  far. That the right ones are applied is only tested.
 - If the answer under an id changes, it's marked for relearning. So is a hidden phrase that's found to
   fill another blank. Finding that, and so marking both cards of a swap, is only tested.
 - No update clears a mark, or marks a new card, or an active one that has kept its wording and its
