@@ -1,5 +1,4 @@
 // These tests write paragraphs whose phrases' numbers are known beforehand.
-import arrays
 import random
 import ./cards { Card }
 import ./deck { Deck }
@@ -96,11 +95,8 @@ test "a phrase that keeps its answer is marked just if it has another number, ou
   later: Version,
 ) {
   was = learned(earlier, current)
-  turned = Version {
-    ..current,
-    paragraphs: arrays.map(current.paragraphs, parts => parts.reversed()),
-  }
-
+  var turned = current
+  for edit parts in turned.paragraphs { parts.reverse() }
   for edited in [later, turned] {
     now = was.updated(edited.cards())
     for index, entry in was.entries {
