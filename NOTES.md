@@ -6,6 +6,9 @@
   swapped with another entry's is marked as a changed answer.
 - **Has a restored card "kept its place"?** We say no, since it had left the notes. So one that comes
   back to its old place is still marked if its question has just lost another answer, as rule 3 asks.
+- **Two sentences that mirror each other are both swapped.** If they differ by only a letter or so, an
+  id can go to the other sentence's card with the same number, and then it gets no mark. We don't count
+  that as the card keeping its id. Marking it would take more than the one rule, or moving ids.
 
 ## Rules that must always hold
 1. A card that I haven't changed, and whose wording no other card shares, keeps its identity wherever

@@ -79,8 +79,8 @@ reliably, since it looks like its own gap.
 
 **A correction goes unmarked where it looks just like a move or a restored card.** If one heading has
 `{{A}} inhibits {{B}}` and another has `{{B}} inhibits {{A}}`, swapping both only moves their cards.
-If the two sentences differ by a word, it may pass for rewording each into the other. And if a swap
-brings back the wording of retired cards, they're restored as they were.
+If the two sentences differ very slightly, it may pass for rewording each into the other. And if a
+swap brings back the wording of retired cards, they're restored as they were.
 
 **An answer's core** is what's left of it, as written or as displayed, without a first word "the", "a"
 or "an", and without any run of `[@citations]`, `#hashtags` and `(remarks)` at its end, each after a
