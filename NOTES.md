@@ -1,26 +1,23 @@
 # Notes
 
 ## Open questions
-- **Is a glossary one paragraph, when its hidden phrases are numbered?** We number each entry's apart,
-  since the entries are read apart, and a deck doesn't say which were in one paragraph. A phrase that's
-  swapped with another entry's is marked as a changed answer.
-- **Has a restored card "kept its place"?** We say no, since it had left the notes. So one that comes
-  back to its old place is still marked if its question has just lost another answer, as rule 3 asks.
-- **Two sentences that mirror each other are both swapped.** If they differ by only a letter or so, an
-  id can go to the other sentence's card with the same number, and then it gets no mark. We don't count
-  that as the card keeping its id. Marking it would take more than the one rule, or moving ids.
+There are none.
 
 ## Rules that must always hold
 1. A card that I haven't changed, and whose wording no other card shares, keeps its identity wherever
-   I move it.
+   I move it. This is a rule of updates, and a correction may overrule it.
 2. No identity ever goes to two cards, even after its card has been retired.
 3. If a card's answer changes, it's marked for relearning until I say that I've relearned it.
 4. The context that's added to a card never contains its answer, or its answer's core.
 5. Every card that I marked is in the deck, once.
 6. My notes are never changed, and a run that fails or is interrupted never damages my deck.
 7. If I swap two unrepeated hidden phrases, each of their cards that keeps its id is marked for
-   relearning.
+   relearning. This too is a rule of updates, and a correction may overrule it.
 8. A card that has kept its wording and its place never gets a new mark.
+9. A correction lasts. If my notes haven't changed, the next update leaves every card with the id and
+   the mark that my corrections gave it.
+10. An id that I've given up is never active again.
+11. Corrections never add, lose or alter a card that I study. Only ids and marks change.
 
 ## Other rules
 Reading notes:
@@ -65,14 +62,29 @@ Identity:
 - Cards are matched in this order: unique wording; the same wording in the same place; the same
   question in the same place; the same wording elsewhere; a retired card's exact wording; a question
   that no other card asks; and likeness, which has to be closer for a card that has also moved.
+- Copies of a card that stay in one place keep the order that they were written in, whatever their ids.
 - Copies of a card that have moved are told apart by the end of their path, then by their parents,
   then by their file, and last by their order, which may hand one copy's id and mark to another.
 - If two cards with the same question trade answers, each id follows its wording, and both are marked.
 - A card that has moved is marked for relearning if its question has just lost another answer nearer
-  to its new place than the card itself was. For a restored card, anywhere counts.
+  to its new place than the card itself was. For a restored card, anywhere counts, and it hasn't
+  kept its place even if it comes back to the old one.
+- A glossary's entries have their hidden phrases numbered apart. A phrase that's swapped with another
+  entry's is marked as a changed answer.
+- If two sentences that mirror each other are both swapped, an id may go to the other sentence's card.
+  That card hasn't kept its id, and gets no mark.
 - The report only says "it fills another blank now" of a new mark that has no other reason.
 - Any change to an answer's wording calls for relearning, even to its case or its punctuation.
 - A relearning mark lasts until she clears it with `relearned`, however many updates come first.
+
+Corrections:
+- A rewording, which `split` can undo, is any update that changes an id's question or answer. A new
+  kind, context or mark alone isn't one.
+- An id's remembered step outlasts moves, `relearned`, and being retired and restored. So a split can
+  bring back a mark that was cleared after the step.
+- A card that's split off is a new card, which is learned from the start, so rule 3 asks no mark of it.
+- If several ids can't be used, the error names the leftmost.
+- `relearned` accepts an id that was given up, as it does a retired one.
 
 The deck:
 - A file that isn't a deck, or whose cards have been removed from the middle or renumbered by hand, is
