@@ -6,14 +6,18 @@ import ./identity
 import ./matching { Matching }
 import ./prompts { Prompt }
 
-part proofs/deck
+part corrections, proofs/deck
 
 pub data Entry {
   id: Int,
   retired: Bool,  // the card is no longer in the notes
   relearn: Bool,  // its answer, or the blank that it fills, has changed since it was learned
   card: Card,
+  previous: Previous? = none,  // what a split would go back to
 }
+
+// What an id held just before its latest step, which is a rewording or a join.
+pub data Previous { relearn: Bool, card: Card }
 
 // Retired cards stay, so that their ids aren't used again and they can come back.
 pub type Deck { pub readonly entries: List<Entry> }
@@ -136,6 +140,17 @@ pub fn Deck.updated(self, found: [Card]) -> Deck {
     not result.entries[at].relearn and not result.entries[at].retired
   }
 
+  // A rewording is remembered in place of the step before, and nothing else is a step.
+  claim every at, was in @entries {
+    if identity.same_wording(result.entries[at].card, was.card) {
+      result.entries[at].previous == was.previous
+    } else {
+      result.entries[at].previous == Previous { relearn: was.relearn, card: was.card }
+    }
+  }
+
+  claim every at in @entries.size..result.entries.size { result.entries[at].previous is none }
+
   // The active cards are the ones in the notes.
   claim every card in found {
     any entry in result.entries { not entry.retired and entry.card == card }
@@ -191,5 +206,12 @@ fn Entry.revised(self, card: Card, outdated: Set<Prompt>, earlier: Blanks, later
   has_new_answer = card.answer != @card.answer
     or (has_arrived and prompts.replaces_an_answer(self, card, outdated))
     or blanks.fills_another(@card, earlier, card, later)
-  Entry { id: @id, retired: false, relearn: @relearn or has_new_answer, card }
+  is_reworded = card.question != @card.question or card.answer != @card.answer
+  Entry {
+    ..self,
+    retired: false,
+    relearn: @relearn or has_new_answer,
+    card,
+    previous: if is_reworded { Previous { relearn: @relearn, card: @card } } else { @previous },
+  }
 }

@@ -1,5 +1,5 @@
 import ./cards { Place }
-import ./samples { File, Jotting, card_of, draw }
+import ./samples { File, Jotting, card_of, deck_after, draw, listing }
 
 const saved = """
   \{
@@ -45,15 +45,7 @@ test "what isn't a deck is refused" {
 }
 
 // Runs an update for each version of the notes, and shows the last deck.
-fn after(versions: [Str]) -> List<Text> {
-  var deck = Deck()
-  for notes in versions { deck = deck.updated(draw(notes)) }
-  deck.entries.map(entry => {
-    flags =
-      "{if entry.retired { " retired" } else { "" }}{if entry.relearn { " relearn" } else { "" }}"
-    "{entry.id} {entry.card.place.file} {entry.card.question}={entry.card.answer}{flags}"
-  })
-}
+fn after(versions: [Str]) -> List<Text> { listing(deck_after(versions)) }
 
 test "a retired card's id isn't used again, unless the card comes back" {
   expect after(["a|p :: 1", "", "a|q :: 2"]) == ["1 a p=1 retired", "2 a q=2"]

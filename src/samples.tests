@@ -1,5 +1,6 @@
 // Helpers for tests that start from notes or from cards.
 import ./cards { Card, Drawn, Place }
+import ./deck { Deck }
 
 // Draws the cards from several notes, written as "a.md|its text|b.md|its text".
 pub fn draw(notes: Str) -> List<Card> {
@@ -9,6 +10,21 @@ pub fn draw(notes: Str) -> List<Card> {
   }
 
   drawn.cards
+}
+
+// Runs an update for each version of the notes.
+pub fn deck_after(versions: [Str]) -> Deck {
+  var deck = Deck()
+  for notes in versions { deck = deck.updated(draw(notes)) }
+  deck
+}
+
+pub fn listing(deck: Deck) -> List<Text> {
+  deck.entries.map(entry => {
+    flags =
+      "{if entry.retired { " retired" } else { "" }}{if entry.relearn { " relearn" } else { "" }}"
+    "{entry.id} {entry.card.place.file} {entry.card.question}={entry.card.answer}{flags}"
+  })
 }
 
 // With so few words, cards often collide. The longer ones are alike enough to pass for rewordings.
