@@ -4,7 +4,7 @@ import io
 import printf
 import system
 import ./cards { Warning }
-import ./deck { Deck, NoSuchCard, NotADeck }
+import ./deck { CantCorrect, Deck, NoSuchCard, NotADeck }
 import ./export
 import ./notes
 import ./report
@@ -16,6 +16,7 @@ type Command =
   | update(notes: cli.File, Update)  // bring the deck up to date with a folder of notes
   | export(DeckOption)               // print the cards to study, as CSV
   | relearned(ids: Ids, DeckOption)  // clear the relearning mark from these cards
+  | split(ids: Ids, DeckOption)      // say that these ids went to different cards
 
 data Update {
   deck: cli.File,  // the deck, which is created if it's missing
@@ -47,6 +48,7 @@ fn main() -> u8 {
       io.Error(error) => error.unquoted()
       NotADeck(damage) => "the deck can't be read, and was left as it is: {damage.why}"
       NoSuchCard(card) => "the deck has no card #{card.id}, so nothing was changed"
+      CantCorrect(card) => "card #{card.id} {card.obstacle.message}, so nothing was changed"
       Refused(refusal) => refusal.why
     })
   }
@@ -66,6 +68,7 @@ fn run(command: Command) -> Text {
     :update(folder, options) => update(folder.path(), options)
     :export(options) => export.to_csv(deck.decode(io.read(options.deck.path())))
     :relearned(ids, options) => relearned(ids, options.deck.path())
+    :split(ids, options) => split(ids, options.deck.path())
   }
 }
 
@@ -100,7 +103,7 @@ fn update(folder: Path, options: Update) -> Text {
     _ = report_error(0, "{warning.file}{line}: {warning.message}")
   }
 
-  outcome.report.map(line => "{printf.replace_control_chars(line)}\n").join("")
+  printable(outcome.report)
 }
 
 type Outcome { deck: Deck = Deck(), report: List<Text> = [], warnings: List<Warning> = [] }
@@ -131,18 +134,43 @@ fn relearned(ids: [Int], path: Path) -> Text {
     last deck.decode returned was and deck.clears_just(ids, was, now)
   }
 
-  var left = 0
+  change_deck(path, (edit current) => {
+    current.mark_relearned(ids)
+    []
+  })
+}
+
+fn split(ids: [Int], path: Path) -> Text {
+  change_deck(path, (edit current) => {
+    var lines = List<Text>()
+    for id in ids {
+      new_id = current.split(id)
+      lines.append(report.describe_split(current, id, new_id))
+    }
+
+    lines
+  })
+}
+
+// Changes a deck that exists, or saves nothing if `change` fails. Returns the lines that `change`
+// gives, and then how many cards are still marked.
+fn change_deck<E>(path: Path, change: fn(edit Deck) -> List<Text> fails E) -> Text {
+  var lines = List<Text>()
   io.update(path, saved => {
     claim before deck.decode(given) { saved == given }
     claim if succeeds { last Deck.encode returned encoded and result == encoded }
 
     var current = deck.decode(saved else fail io.error(path, :missing))
-    current.mark_relearned(ids)
-    left = current.count_to_relearn()
+    lines = change(edit current)
+    lines.push("{current.count_to_relearn().with_noun("card", "cards")} left to relearn")
     current.encode()
   })
 
-  "{left.with_noun("card", "cards")} left to relearn\n"
+  printable(lines)
+}
+
+fn printable(lines: [Text]) -> Text {
+  lines.map(line => "{printf.replace_control_chars(line)}\n").join("")
 }
 
 fn report_error(exit_code: u8, message: Str) -> u8 {

@@ -192,6 +192,59 @@ test "clearing marks changes nothing else in the saved deck" with scenarios {
   })
 }
 
+// Starts with a deck in which #1 and #2 have been reworded, #3 has been retired and #4 is new.
+fn with_guesses(scene: fn()) {
+  with_notes(() => {
+    write_file("notes/cells.md", "p :: 1\nq :: 2\nr :: 3\n")
+    expect run_command(update_command).exit_code == 0
+    write_file("notes/cells.md", "s\u{1b} :: 4\np :: 5\nq :: 6\n")
+    expect run_command(update_command).stdout.ends_with("2 reworded, 1 retired; 2 to relearn\n")
+    scene()
+  })
+}
+
+test "ids are split from left to right" with scenarios {
+  with_guesses(() => {
+    stdout = """
+      retired #2 cells.md:2: q
+      new #5 cells.md:3: q
+      retired #1 cells.md:1: p
+      new #6 cells.md:2: p
+      0 cards left to relearn
+
+      """
+    expect run_command("split 2 1 --deck deck.json") == CommandResult { stdout }
+    expect run_command(update_command).stdout
+      == "3 cards: 0 new, 0 restored, 0 moved, 0 reworded, 0 retired; 0 to relearn\n"
+  })
+}
+
+table Mistaken   | arguments: Str | reason: Str {
+  split_unknown  | "split 1 9"    | "the deck has no card #9"
+  split_retired  | "split 1 3 9"  | "card #3 is retired"
+  split_twice    | "split 1 1"    | "card #1 is retired"
+  split_new      | "split 4"      | "card #4 has no rewording or join to undo"
+  split_just_new | "split 1 5"    | "card #5 has no rewording or join to undo"
+}
+
+test "if any id can't be corrected, nothing is changed or printed" with scenarios {
+  mistaken = each(Mistaken.all)
+  with_guesses(() => {
+    saved = read_file("deck.json")
+    expect run_command("{mistaken.arguments} --deck deck.json")
+      == failure("{mistaken.reason}, so nothing was changed")
+    expect read_file("deck.json") == saved
+  })
+}
+
+test "a correction needs its ids and a deck" with scenarios {
+  with_guesses(() => {
+    expect run_command("split --deck deck.json").exit_code == 2
+    expect run_command("split 1 --deck none.json") == failure("none.json: no such file or folder")
+    expect read_file("none.json") is none
+  })
+}
+
 test "export prints the saved deck" with scenarios {
   with_edited_notes(() => {
     stdout = """
@@ -217,6 +270,10 @@ test "so it is when a mark is cleared" with scenarios {
   })
 }
 
+test "and when ids are corrected" with scenarios {
+  with_guesses(() => check_all_or_nothing("split 1 2 --deck deck.json"))
+}
+
 table Concurrent | arguments: Str {
   update         | "update notes --deck deck.json"
   update_part    | "update notes/lab --deck deck.json"
@@ -230,4 +287,15 @@ test "two commands at once act as if one ran after the other" (
   second: Concurrent,
 ) with scenarios {
   with_edited_notes(() => check_concurrent(first.arguments, second.arguments))
+}
+
+table Rival | arguments: Str {
+  update    | "update notes/lab --deck deck.json"
+  relearned | "relearned 1 2 --deck deck.json"
+  split     | "split 1 2 --deck deck.json"
+  split_one | "split 2 --deck deck.json"
+}
+
+test "so do a correction and another command" (first: Rival, second: Rival) with scenarios {
+  with_guesses(() => check_concurrent(first.arguments, second.arguments))
 }

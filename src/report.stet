@@ -14,9 +14,7 @@ pub fn describe(before: Deck, after: Deck) -> List<Text> {
     changed = if was is some(earlier) { changes(earlier, entry) } else { [Change.new] }
     if changed.is_empty() { continue }
 
-    card = entry.card
-    labels = changed.map(change => change.name).join(", ")
-    lines.push("{labels} #{entry.id} {card.place.file}:{card.line}: {card.question}")
+    lines.push(headline(changed.map(change => change.name).join(", "), entry))
     if was is some(earlier) and not entry.retired {
       lines.append(details(earlier, entry, outdated))
     }
@@ -32,6 +30,19 @@ pub fn describe(before: Deck, after: Deck) -> List<Text> {
   to_relearn = after.count_to_relearn().with_commas()
   lines.push("{active.with_noun("card", "cards")}: {totals.join(", ")}; {to_relearn} to relearn")
   lines
+}
+
+// Takes the deck as the split has just left it.
+pub fn describe_split(deck: Deck, id: Int, new_id: Int) -> List<Text> {
+  [
+    headline(Change.retired.name, deck.entries[id - 1]),
+    headline(Change.new.name, deck.entries[new_id - 1]),
+  ]
+}
+
+fn headline(label: Str, entry: Entry) -> Text {
+  card = entry.card
+  "{label} #{entry.id} {card.place.file}:{card.line}: {card.question}"
 }
 
 // A card hasn't moved just because its line number has.
