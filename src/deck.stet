@@ -14,6 +14,7 @@ pub data Entry {
   relearn: Bool,  // its answer, or the blank that it fills, has changed since it was learned
   card: Card,
   previous: Previous? = none,  // what a split would go back to
+  joined: Int? = none,         // if this id has been given up, the id that it was joined into
 }
 
 // What an id held just before its latest step, which is a rewording or a join.
@@ -23,6 +24,8 @@ pub data Previous { relearn: Bool, card: Card }
 pub type Deck { pub readonly entries: List<Entry> }
   // Ids count up from 1, so no two cards share one.
   claim every at, entry in @entries { entry.id == at + 1 }
+  // An id that has been given up isn't active.
+  claim every entry in @entries { entry.joined is none or entry.retired }
 
 Deck is Json {
   is_saved = true
@@ -150,6 +153,11 @@ pub fn Deck.updated(self, found: [Card]) -> Deck {
   }
 
   claim every at in @entries.size..result.entries.size { result.entries[at].previous is none }
+
+  // An id that has been given up stays just as it is, and an update gives up no other.
+  claim every at, was in @entries {
+    if was.joined is none { result.entries[at].joined is none } else { result.entries[at] == was }
+  }
 
   // The active cards are the ones in the notes.
   claim every card in found {

@@ -39,6 +39,12 @@ test "so does a deck with any text in it, and every kind of card" (
   expect decode(deck.encode()) == deck
 }
 
+test "a deck in which an id that was given up is active is refused" {
+  joined = saved.replace(`"relearn": true`, `"relearn": true, "joined": 2`)
+  expect decode(joined) fails NotADeck { .. }
+  expect decode(joined.replace("false", "true")).entries[0].joined == 2
+}
+
 test "what isn't a deck is refused" {
   text = each("", `{}`, "# Notes", saved.first_bytes(90), saved.replace(`"id": 1`, `"id": 2`))
   expect decode(text) fails NotADeck { .. }

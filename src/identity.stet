@@ -7,6 +7,11 @@ import ./matching { Matching, Pair, ordered_pairs, unique_pairs }
 // Which of the deck's cards a step looks at.
 type Pool = active | retired
 
+// An id that has been given up is in neither, so nothing restores it.
+fn Pool.has(self, entry: Entry) -> Bool {
+  entry.retired == (self is :retired) and entry.joined is none
+}
+
 pub spec fn same_wording(a: Card, b: Card) -> Bool {
   a.question == b.question and a.answer == b.answer
 }
@@ -26,7 +31,10 @@ pub spec fn is_unchanged_and_unique(known: [Entry], from: Int, found: [Card], to
 
 // Says that a card in the notes has grounds to take over an entry's id.
 pub spec fn may_succeed(entry: Entry, card: Card) -> Bool {
-  if entry.retired { return same_wording(entry.card, card) }
+  if entry.retired {
+    return entry.joined is none and same_wording(entry.card, card)
+  }
+
   entry.card.question == card.question or likeness.are_alike(entry.card, card)
 }
 
@@ -139,7 +147,7 @@ fn known_left<T: Owned>(
   describe: fn(Card) -> T,
 ) -> List<T?> {
   List<T?>.filled_by(known.size, at => {
-    is_left = matches.successors[at] is none and known[at].retired == (pool is :retired)
+    is_left = matches.successors[at] is none and pool.has(known[at])
     if is_left { describe(known[at].card) } else { none }
   })
 }

@@ -23,7 +23,8 @@ pub fn listing(deck: Deck) -> List<Text> {
   deck.entries.map(entry => {
     flags =
       "{if entry.retired { " retired" } else { "" }}{if entry.relearn { " relearn" } else { "" }}"
-    "{entry.id} {entry.card.place.file} {entry.card.question}={entry.card.answer}{flags}"
+    joined = entry.joined.map(id => " into {id}") else ""
+    "{entry.id} {entry.card.place.file} {entry.card.question}={entry.card.answer}{flags}{joined}"
   })
 }
 
