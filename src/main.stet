@@ -16,7 +16,9 @@ type Command =
   | update(notes: cli.File, Update)  // bring the deck up to date with a folder of notes
   | export(DeckOption)               // print the cards to study, as CSV
   | relearned(ids: Ids, DeckOption)  // clear the relearning mark from these cards
-  | split(ids: Ids, DeckOption)      // say that these ids went to different cards
+  // say that each retired card and the active one after it are one
+  | join(ids: IdPairs, DeckOption)
+  | split(ids: Ids, DeckOption)  // say that these ids went to different cards
 
 data Update {
   deck: cli.File,  // the deck, which is created if it's missing
@@ -28,6 +30,9 @@ data DeckOption {
 }
 
 type Ids = List<Int> where not it.is_empty(), "name at least one card"
+
+type IdPairs = List<Int>
+  where not it.is_empty() and it.size % 2 == 0, "name cards in pairs, as OLD NEW"
 
 Options is cli.Cli { command as "COMMAND" }
 Update is cli.Cli { deck as "--deck DECK" }
@@ -68,6 +73,7 @@ fn run(command: Command) -> Text {
     :update(folder, options) => update(folder.path(), options)
     :export(options) => export.to_csv(deck.decode(io.read(options.deck.path())))
     :relearned(ids, options) => relearned(ids, options.deck.path())
+    :join(ids, options) => join(ids, options.deck.path())
     :split(ids, options) => split(ids, options.deck.path())
   }
 }
@@ -137,6 +143,18 @@ fn relearned(ids: [Int], path: Path) -> Text {
   change_deck(path, (edit current) => {
     current.mark_relearned(ids)
     []
+  })
+}
+
+fn join(ids: IdPairs, path: Path) -> Text {
+  change_deck(path, (edit current) => {
+    var lines = List<Text>()
+    for at in 0..ids.size by 2 {
+      current.join(ids[at], ids[at + 1])
+      lines.append(report.describe_join(current, ids[at], ids[at + 1]))
+    }
+
+    lines
   })
 }
 

@@ -219,7 +219,28 @@ test "ids are split from left to right" with scenarios {
   })
 }
 
+test "so are pairs joined, each as the one before has left the deck" with scenarios {
+  with_guesses(() => {
+    expect run_command("split 1 --deck deck.json").exit_code == 0
+    result = run_command("join 3 4 1 3 --deck deck.json")
+    expect result.exit_code == 0 and not result.stdout.contains("\u{1b}")
+    question = printf.replace_control_chars("s\u{1b}")
+    expect result.stdout.lines() == [
+      "joined #4 into #3 cells.md:1: {question}",
+      "  relearn: 4",
+      "joined #3 into #1 cells.md:1: {question}",
+      "  relearn: 4",
+      "2 cards left to relearn",
+    ]
+  })
+}
+
 table Mistaken   | arguments: Str | reason: Str {
+  join_unknown   | "join 3 9"     | "the deck has no card #9"
+  join_backward  | "join 4 3"     | "card #4 isn't retired"
+  join_itself    | "join 3 3"     | "card #3 is retired"
+  join_twice     | "join 3 4 3 1" | "card #3 isn't retired"
+  join_given_up  | "join 3 4 4 1" | "card #4 was given up in a join"
   split_unknown  | "split 1 9"    | "the deck has no card #9"
   split_retired  | "split 1 3 9"  | "card #3 is retired"
   split_twice    | "split 1 1"    | "card #1 is retired"
@@ -239,8 +260,12 @@ test "if any id can't be corrected, nothing is changed or printed" with scenario
 
 test "a correction needs its ids and a deck" with scenarios {
   with_guesses(() => {
-    expect run_command("split --deck deck.json").exit_code == 2
-    expect run_command("split 1 --deck none.json") == failure("none.json: no such file or folder")
+    for wrong in ["split", "join", "join 3", "join 3 4 1", "join 3 x"] {
+      expect run_command("{wrong} --deck deck.json").exit_code == 2
+    }
+
+    expect run_command("{each("split 1", "join 3 4")} --deck none.json")
+      == failure("none.json: no such file or folder")
     expect read_file("none.json") is none
   })
 }
@@ -271,7 +296,8 @@ test "so it is when a mark is cleared" with scenarios {
 }
 
 test "and when ids are corrected" with scenarios {
-  with_guesses(() => check_all_or_nothing("split 1 2 --deck deck.json"))
+  correction = each("split 1 2", "join 3 4")
+  with_guesses(() => check_all_or_nothing("{correction} --deck deck.json"))
 }
 
 table Concurrent | arguments: Str {
@@ -289,11 +315,13 @@ test "two commands at once act as if one ran after the other" (
   with_edited_notes(() => check_concurrent(first.arguments, second.arguments))
 }
 
-table Rival | arguments: Str {
-  update    | "update notes/lab --deck deck.json"
-  relearned | "relearned 1 2 --deck deck.json"
-  split     | "split 1 2 --deck deck.json"
-  split_one | "split 2 --deck deck.json"
+table Rival  | arguments: Str {
+  update     | "update notes/lab --deck deck.json"
+  relearned  | "relearned 1 2 --deck deck.json"
+  split      | "split 1 2 --deck deck.json"
+  join       | "join 3 4 --deck deck.json"
+  join_other | "join 3 1 --deck deck.json"
+  split_one  | "split 2 --deck deck.json"
 }
 
 test "so do a correction and another command" (first: Rival, second: Rival) with scenarios {

@@ -32,6 +32,14 @@ pub fn describe(before: Deck, after: Deck) -> List<Text> {
   lines
 }
 
+// Takes the deck as the join has just left it.
+pub fn describe_join(deck: Deck, old_id: Int, new_id: Int) -> List<Text> {
+  entry = deck.entries[old_id - 1]
+  var lines: List<Text> = [headline("joined #{new_id} into", entry)]
+  if entry.relearn { lines.push("  relearn: {entry.card.answer}") }
+  lines
+}
+
 // Takes the deck as the split has just left it.
 pub fn describe_split(deck: Deck, id: Int, new_id: Int) -> List<Text> {
   [
