@@ -1,5 +1,4 @@
-import ./cards { Card }
-import ./samples { draw }
+import ./samples { deck_after, draw }
 
 test "the table has the active cards, with their safe context and their marks" {
   deck = Deck()
@@ -18,5 +17,25 @@ test "any text reads back from the table, in its own cell" (found: List<Card>) {
   for at, card in found {
     source = "{card.place.file}:{card.line}"
     expect rows[at + 1] == ["{at + 1}", card.context, card.question, card.answer, "", source]
+  }
+}
+
+test "the retired table says where each id was joined, even after a later join or split" {
+  var deck = deck_after(["a|p :: 1\nq :: 2", "b|r :: 3"])
+  deck.join(2, 3)
+  deck.join(1, 2)
+  expect deck.split(1) == 4
+  expect retired_to_csv(deck).lines()
+    == ["id,question,answer,source,joined", "1,p,1,a:1,", "2,r,3,b:1,1", "3,r,3,b:1,2"]
+}
+
+test "any text reads back from that table too" (found: List<Card>) {
+  deck = Deck().updated(found)
+  expect retired_to_csv(deck) == "id,question,answer,source,joined\n"
+  rows = csv.rows(retired_to_csv(deck.updated([])), ',')
+  expect rows.size == found.size + 1
+  for at, card in found {
+    source = "{card.place.file}:{card.line}"
+    expect rows[at + 1] == ["{at + 1}", card.question, card.answer, source, ""]
   }
 }

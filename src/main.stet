@@ -14,7 +14,7 @@ data Options { command: Command }
 
 type Command =
   | update(notes: cli.File, Update)  // bring the deck up to date with a folder of notes
-  | export(DeckOption)               // print the cards to study, as CSV
+  | export(Export)                   // print the cards to study, as CSV
   | relearned(ids: Ids, DeckOption)  // clear the relearning mark from these cards
   // say that each retired card and the active one after it are one
   | join(ids: IdPairs, DeckOption)
@@ -23,6 +23,11 @@ type Command =
 data Update {
   deck: cli.File,  // the deck, which is created if it's missing
   dry_run: Bool,   // say what would change, and save nothing
+}
+
+data Export {
+  deck: cli.File,  // the deck that update wrote
+  retired: Bool,   // print the cards that are no longer studied instead
 }
 
 data DeckOption {
@@ -36,6 +41,7 @@ type IdPairs = List<Int>
 
 Options is cli.Cli { command as "COMMAND" }
 Update is cli.Cli { deck as "--deck DECK" }
+Export is cli.Cli { deck as "--deck DECK" }
 DeckOption is cli.Cli { deck as "--deck DECK" }
 
 data Refused { why: Text }
@@ -71,7 +77,10 @@ fn run(command: Command) -> Text {
 
   match command {
     :update(folder, options) => update(folder.path(), options)
-    :export(options) => export.to_csv(deck.decode(io.read(options.deck.path())))
+    :export(options) => {
+      saved = deck.decode(io.read(options.deck.path()))
+      if options.retired { export.retired_to_csv(saved) } else { export.to_csv(saved) }
+    }
     :relearned(ids, options) => relearned(ids, options.deck.path())
     :join(ids, options) => join(ids, options.deck.path())
     :split(ids, options) => split(ids, options.deck.path())

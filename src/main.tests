@@ -270,6 +270,127 @@ test "a correction needs its ids and a deck" with scenarios {
   })
 }
 
+fn output_of(command: Str) -> Text {
+  result = run_command("{command} --deck deck.json")
+  expect result.exit_code == 0 and result.stderr == ""
+  result.stdout
+}
+
+// Its deck was saved before there were corrections.
+test "wrong guesses of both kinds are corrected, and stay so" with scenarios {
+  saved = """
+    \{"cards": [
+      \{"id": 1, "retired": false, "relearn": false, "card": \{"kind": "question",
+        "context": "Drugs", "question": "Half-life of caffeine?", "answer": "5 hours",
+        "place": \{"file": "drugs.md", "parents": ["Drugs"]}, "line": 2}},
+      \{"id": 2, "retired": false, "relearn": false, "card": \{"kind": "question",
+        "context": "Drugs", "question": "Which drug blocks NMDA receptors?", "answer": "Ketamine",
+        "place": \{"file": "drugs.md", "parents": ["Drugs"]}, "line": 3}},
+      \{"id": 3, "retired": false, "relearn": false, "card": \{"kind": "question",
+        "context": "Methods", "question": "Sample size?", "answer": "24",
+        "place": \{"file": "methods.md", "parents": ["Methods"]}, "line": 2}},
+      \{"id": 4, "retired": false, "relearn": false, "card": \{"kind": "hidden_phrase",
+        "context": "Methods", "question": "Power is [...].", "answer": "1 - beta",
+        "place": \{"file": "methods.md", "parents": ["Methods"]}, "line": 3}}
+    ]}
+    """
+  with_notes(() => {
+    write_file("deck.json", saved)
+    write_file("notes/cells.md", "")
+    write_file(
+      "notes/drugs.md",
+      """
+        # Drugs
+        - Half-life of nicotine? :: 2 hours
+        - Name an NMDA antagonist :: Ketamine
+
+        """,
+    )
+    write_file(
+      "notes/methods.md",
+      """
+        # Methods
+        - Power is \{\{1 - beta}}.
+        ## Design
+        - We tested \{\{26}} people, all adults.
+
+        """,
+    )
+    expect output_of("update notes") == """
+      reworded #1 drugs.md:2: Half-life of nicotine?
+        old question: Half-life of caffeine?
+        old answer: 5 hours
+        relearn: 2 hours
+      retired #2 drugs.md:3: Which drug blocks NMDA receptors?
+      retired #3 methods.md:2: Sample size?
+      new #5 drugs.md:3: Name an NMDA antagonist
+      new #6 methods.md:4: We tested [...] people, all adults.
+      4 cards: 2 new, 0 restored, 0 moved, 1 reworded, 2 retired; 1 to relearn
+
+      """
+
+    expect output_of("join 2 5 3 6") == """
+      joined #5 into #2 drugs.md:3: Name an NMDA antagonist
+      joined #6 into #3 methods.md:4: We tested [...] people, all adults.
+        relearn: 26
+      2 cards left to relearn
+
+      """
+
+    expect run_command("split 1 4 --deck deck.json")
+      == failure("card #4 has no rewording or join to undo, so nothing was changed")
+
+    expect output_of("split 1") == """
+      retired #1 drugs.md:2: Half-life of caffeine?
+      new #7 drugs.md:2: Half-life of nicotine?
+      1 card left to relearn
+
+      """
+
+    expect output_of("update notes") == """
+      4 cards: 0 new, 0 restored, 0 moved, 0 reworded, 0 retired; 1 to relearn
+
+      """
+
+    expect output_of("export --retired") == """
+      id,question,answer,source,joined
+      1,Half-life of caffeine?,5 hours,drugs.md:2,
+      5,Name an NMDA antagonist,Ketamine,drugs.md:3,2
+      6,"We tested [...] people, all adults.",26,methods.md:4,3
+
+      """
+
+    write_file(
+      "notes/drugs.md",
+      """
+        # Drugs
+        - Half-life of nicotine? :: 2 hours
+        - Name an NMDA antagonist :: Ketamine
+        - Half-life of caffeine? :: 5 hours
+
+        """,
+    )
+    write_file("notes/exam.md", "# Exam\n- Name an NMDA antagonist :: Ketamine\n")
+    expect output_of("update notes") == """
+      restored #1 drugs.md:4: Half-life of caffeine?
+      new #8 exam.md:2: Name an NMDA antagonist
+      6 cards: 1 new, 1 restored, 0 moved, 0 reworded, 0 retired; 1 to relearn
+
+      """
+
+    expect output_of("export") == """
+      id,context,question,answer,relearn,source
+      1,Drugs,Half-life of caffeine?,5 hours,,drugs.md:4
+      2,Drugs,Name an NMDA antagonist,Ketamine,,drugs.md:3
+      3,Methods > Design,"We tested [...] people, all adults.",26,relearn,methods.md:4
+      4,Methods,Power is [...].,1 - beta,,methods.md:2
+      7,Drugs,Half-life of nicotine?,2 hours,,drugs.md:2
+      8,Exam,Name an NMDA antagonist,Ketamine,,exam.md:2
+
+      """
+  })
+}
+
 test "export prints the saved deck" with scenarios {
   with_edited_notes(() => {
     stdout = """
