@@ -63,6 +63,7 @@ Identity:
   question in the same place; the same wording elsewhere; a retired card's exact wording; a question
   that no other card asks; and likeness, which has to be closer for a card that has also moved.
 - Copies of a card that stay in one place keep the order that they were written in, whatever their ids.
+  If some of them are deleted, the oldest ids stay.
 - Copies of a card that have moved are told apart by the end of their path, then by their parents,
   then by their file, and last by their order, which may hand one copy's id and mark to another.
 - If two cards with the same question trade answers, each id follows its wording, and both are marked.

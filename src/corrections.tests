@@ -97,3 +97,178 @@ test "a split undoes a join, but not the rewording before it, and gives back no 
   deck.join(1, 3)
   expect listing(deck) == ["1 b q=2 relearn", "2 b q=2 retired into 1", "3 b q=2 retired into 1"]
 }
+
+test "a correction to one of two copies in the same place lasts" {
+  copies = "a|q :: 2\nq :: 2"
+  var joined = deck_after(["a|p :: 1", copies])
+  joined.join(1, each(2, 3))
+  expect joined.updated(draw(copies)) == joined
+
+  var split = deck_after(["a|q :: 1", "a|q :: 2", copies])
+  expect split.split(1) == 3
+  expect split.updated(draw(copies)) == split
+}
+
+test "so it does if they're on the same line" {
+  var deck = deck_after(["a|p :: 1", "a|x ::: x"])
+  deck.join(1, 3)
+  expect deck.updated(draw("a|x ::: x")) == deck
+}
+
+test "and if something is then written above them" {
+  var deck = deck_after(["a|p :: 1", "a|q :: 2\nq :: 2"])
+  deck.join(1, 3)
+  later = deck.updated(draw("a|r :: 3\nq :: 2\nq :: 2"))
+  active = later.entries.filter(entry => not entry.retired)
+  expect active.map(entry => (entry.id, entry.card.line)) == [(1, 3), (2, 2), (4, 1)]
+}
+
+test "if one of them is deleted, the older id stays" {
+  var deck = deck_after(["a|p :: 2", "a|q :: 2\nq :: 2"])
+  deck.join(1, 3)
+  expect listing(deck.updated(draw("a|q :: 2")))
+    == ["1 a q=2", "2 a q=2 retired", "3 a q=2 retired into 1"]
+}
+
+// With so few lines to choose from, the notes often have copies and rewordings.
+table Line   | text: Str {
+  heading    | "# H"
+  question   | "p :: 1"
+  new_answer | "p :: 2"
+  definition | "p ::: 1"
+  same_sides | "p ::: p"
+  phrases    | `The {{1}} comes before {{2}}.`
+  swapped    | `The {{2}} comes before {{1}}.`
+}
+
+type Lines = List<Line> where it.size <= 5
+type Pick = Int where 0 <= it < 8
+
+// A pick is an id that's likely to be usable. Each `_any` takes it for the id itself.
+type Action =
+  | update(Lines, Lines)
+  | join(Pick, Pick)
+  | join_any(Pick, Pick)
+  | split(Pick)
+  | split_any(Pick)
+  | relearned(Pick)
+
+// One id, as the ticket describes it.
+type State = active | retired | given_up(Int)
+type Held { state: State, card: Card, mark: Bool, step: (Card, Bool)? = none }
+type Model { ids: Map<Int, Held> = Map() }
+
+fn Model.pick(self, pick: Pick, fits: fn(Held) -> Bool) -> Int {
+  ids = @ids.filter_map((id, held) => if fits(held) { id } else { none })
+  if ids.is_empty() { pick } else { ids[pick % ids.size] }
+}
+
+// Which card an update gives to each id is tested elsewhere, so that's taken from the deck.
+fn Model.follow_update(edit self, deck: Deck) {
+  for entry in deck.entries {
+    state: State = if entry.retired { :retired } else { :active }
+    var now = Held { state, card: entry.card, mark: entry.relearn }
+    if @ids.get(entry.id) is some(was) {
+      if was.state is :given_up(_) { continue }
+      is_same = (was.card.question, was.card.answer) == (now.card.question, now.card.answer)
+      now.step = if is_same { was.step } else { (was.card, was.mark) }
+    }
+
+    @ids[entry.id] = now
+  }
+}
+
+// This and `split` return the id that can't be used, if there is one.
+fn Model.join(edit self, old_id: Int, new_id: Int) -> Int? {
+  earlier = @ids.get(old_id) else return old_id
+  if earlier.state is not :retired { return old_id }
+  later = @ids.get(new_id) else return new_id
+  if later.state is not :active { return new_id }
+  mark = earlier.mark or later.mark or earlier.card.answer != later.card.answer
+  @ids[old_id] = Held { state: :active, card: later.card, mark, step: (earlier.card, earlier.mark) }
+  @ids[new_id] = Held { ..later, state: :given_up(old_id) }
+  none
+}
+
+fn Model.split(edit self, id: Int) -> Int? {
+  held = @ids.get(id) else return id
+  if held.state is not :active { return id }
+  (card, mark) = held.step else return id
+  @ids[@ids.size + 1] = Held { state: :active, card: held.card, mark: false }
+  @ids[id] = Held { state: :retired, card, mark }
+  none
+}
+
+fn refused_id(correct: fn() fails CantCorrect | NoSuchCard) -> Int? {
+  correct() catch e {
+    return match e {
+      CantCorrect(card) => card.id
+      NoSuchCard(card) => card.id
+    }
+  }
+
+  none
+}
+
+fn expect_same_join(edit deck: Deck, edit model: Model, old_id: Int, new_id: Int) {
+  expect refused_id(() => deck.join(old_id, new_id)) == model.join(old_id, new_id)
+}
+
+fn expect_same_split(edit deck: Deck, edit model: Model, id: Int) {
+  expect refused_id(() => { _ = deck.split(id) }) == model.split(id)
+}
+
+fn expect_same(deck: Deck, model: Model) {
+  expect deck.entries.size == model.ids.size
+  for entry in deck.entries {
+    held = model.ids.get(entry.id) else panic("the model has each id")
+    expect entry.card == held.card and entry.relearn == held.mark
+    expect entry.retired == (held.state is not :active)
+    expect entry.joined == if held.state is :given_up(into) { into } else { none }
+  }
+}
+
+test "any history of updates and corrections goes as the ticket says" (history: List<Action>) {
+  var deck = deck_after(["a|p :: 1\nq :: 1"]), model = Model {}, found = draw("a|p :: 2\np :: 2")
+  model.follow_update(deck)
+  deck = deck.updated(found)
+  model.follow_update(deck)
+  for action in history {
+    match action {
+      :update(a, b) => {
+        texts = [a, b].map(lines => lines.map(line => line.text).join("\n\n"))
+        found = draw("a|{texts[0]}|b|{texts[1]}")
+        deck = deck.updated(found)
+        model.follow_update(deck)
+      }
+      :join(first, second) => {
+        old_id = model.pick(first, held => held.state is :retired)
+        new_id = model.pick(second, held => held.state is :active)
+        expect_same_join(edit deck, edit model, old_id, new_id)
+      }
+      :join_any(old_id, new_id) => expect_same_join(edit deck, edit model, old_id, new_id)
+      :split(pick) => {
+        id = model.pick(pick, held => held.state is :active and held.step is not none)
+        expect_same_split(edit deck, edit model, id)
+      }
+      :split_any(id) => expect_same_split(edit deck, edit model, id)
+      :relearned(id) => if edit model.ids.get(id) is some(held) {
+        held.mark = false
+        deck.mark_relearned([id])
+      }
+    }
+
+    expect_same(deck, model)
+
+    // She studies just what's in her notes, and the next update leaves all as it is.
+    studied = deck.active_cards()
+    expect studied.size == found.size
+    for card in found {
+      expect studied.count(each => each == card) == found.count(each => each == card)
+    }
+
+    expect deck.updated(found) == deck
+  }
+
+  expect decode(deck.encode()) == deck
+}

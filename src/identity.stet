@@ -2,7 +2,7 @@
 import ./cards { Card }
 import ./deck { Entry }
 import ./likeness
-import ./matching { Matching, Pair, ordered_pairs, unique_pairs }
+import ./matching { Matching, Pair, ordered_pairs, pairs_by_turn, unique_pairs }
 
 // Which of the deck's cards a step looks at.
 type Pool = active | retired
@@ -74,7 +74,7 @@ fn pair_the_rest(edit matches: Matching, known: [Entry], found: [Card]) {
 
   // Copies of a card are told apart by where they are. A question that's still in its place is
   // taken for corrected before it's taken for a copy that has moved in.
-  pair_in_order(edit matches, known, found, :active, card => card.place)
+  pair_in_place(edit matches, known, found)
   pair_if_unique(edit matches, known, found, card => (card.question, card.place))
   pair_copies(edit matches, known, found, :active)
 
@@ -96,6 +96,19 @@ fn pair_the_rest(edit matches: Matching, known: [Entry], found: [Card]) {
 
 // The kind is left out, so a question that becomes a two-way definition is still the same card.
 fn wording(card: Card) -> (Text, Text) { (card.question, card.answer) }
+
+// Pairs active cards that have kept their wording and their place. If copies were deleted, the
+// oldest ids stay. Those go in the order written, which after a correction isn't the order of ids.
+fn pair_in_place(edit matches: Matching, known: [Entry], found: [Card]) {
+  claim matches.extends(old matches)
+  claim if is_well_founded(old matches, known, found) { is_well_founded(matches, known, found) }
+
+  earlier = known_left(matches, known, :active, card => (wording(card), card.place))
+  later = found_left(matches, found, card => (wording(card), card.place))
+  var staying = ordered_pairs(earlier, later).map(pair => pair.earlier)
+  staying.sort_by(at => (known[at].card.line, Int(known[at].card.kind)))
+  matches.offer_all(pairs_by_turn(staying, earlier, later))
+}
 
 // Pairs cards with the same wording: in a note that has moved to another folder, then in a renamed
 // note, then within a note, then anywhere.

@@ -1,6 +1,7 @@
 // Finds the marks in a block of a note, and words the cards that they ask for.
 import ./tokens { Line, Token, tidy }
 
+// The cards of one line are drawn in this order.
 pub type Kind = question | definition | reverse_definition | hidden_phrase
 
 // What a card asks and what it hides, with the line of the note that it comes from.

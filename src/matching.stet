@@ -155,13 +155,29 @@ pub fn ordered_pairs<K: Key + Copy + Owned>(earlier: [K?], later: [K?]) -> List<
       and earlier[pair.earlier] == later[pair.later]
   }
 
+  pairs_by_turn(List<Size>.filled_by(earlier.size, at => at), earlier, later)
+}
+
+// Does the same for just the earlier items at the positions in `turns`, taken in that order.
+pub fn pairs_by_turn<K: Key + Copy + Owned>(
+  turns: [Size],
+  earlier: [K?],
+  later: [K?],
+) -> List<Pair> {
+  claim every pair in result {
+    pair.earlier < earlier.size
+      and pair.later < later.size
+      and earlier[pair.earlier] is not none
+      and earlier[pair.earlier] == later[pair.later]
+  }
+
   var waiting = Map<K, List<Size>>(), pairs = List<Pair>()
-  for at, item in reverse earlier {
+  for at in reverse turns {
     invariant every key, stack in waiting {
       every partner in stack { partner < earlier.size and earlier[partner] == key }
     }
 
-    if item is some(key) { waiting.get_or_insert(key, []).push(at) }
+    if earlier[at] is some(key) { waiting.get_or_insert(key, []).push(at) }
   }
 
   for at, item in later {
