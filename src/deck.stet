@@ -26,6 +26,8 @@ pub type Deck { pub readonly entries: List<Entry> }
   claim every at, entry in @entries { entry.id == at + 1 }
   // An id that has been given up isn't active.
   claim every entry in @entries { entry.joined is none or entry.retired }
+  // And no change takes that back.
+  claim every method { keeps_ids(old self, self) }
 
 Deck is Json {
   is_saved = true

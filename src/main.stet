@@ -156,6 +156,10 @@ fn relearned(ids: [Int], path: Path) -> Text {
 }
 
 fn join(ids: IdPairs, path: Path) -> Text {
+  claim before Deck.encode(now) {
+    last deck.decode returned was and deck.studies_the_same(was, now) and deck.keeps_ids(was, now)
+  }
+
   change_deck(path, (edit current) => {
     var lines = List<Text>()
     for at in 0..ids.size by 2 {
@@ -168,6 +172,10 @@ fn join(ids: IdPairs, path: Path) -> Text {
 }
 
 fn split(ids: [Int], path: Path) -> Text {
+  claim before Deck.encode(now) {
+    last deck.decode returned was and deck.studies_the_same(was, now) and deck.keeps_ids(was, now)
+  }
+
   change_deck(path, (edit current) => {
     var lines = List<Text>()
     for id in ids {
