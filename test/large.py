@@ -51,6 +51,15 @@ update(cards, order, "c",
 assert len(run("export")) == CARDS + 1
 assert run("relearned", "2") == ["24,999 cards left to relearn"]
 
+# Every rewording is split off and then joined again, which leaves the same cards under the same ids.
+ids = range(1, CARDS + 1)
+assert run("split", *map(str, ids))[-1] == "0 cards left to relearn"
+pairs = [str(each) for old in ids for each in (old, old + CARDS)]
+assert run("join", *pairs)[-1] == "25,000 cards left to relearn"
+assert [row.split(",")[-1] for row in run("export", "--retired")[1:]] == [str(old) for old in ids]
+assert run("update", "notes") == [
+    "50,000 cards: 0 new, 0 restored, 0 moved, 0 reworded, 0 retired; 25,000 to relearn"]
+
 # In a new deck, every item's two hidden phrases trade places.
 os.remove("deck.json")
 shutil.rmtree("notes")
