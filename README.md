@@ -66,9 +66,75 @@ id,context,question,answer,relearn,source
 ```
 
 Keep deck.json, since it's the only record of the ids. The exit code is 1 if the notes or the deck
-can't be read or saved, 2 for a wrong command line, and 3 if the output was lost.
+can't be read or saved or an id can't be used, 2 for a wrong command line, and 3 if the output was
+lost.
+
+## Correcting a wrong guess
+
+An update has to guess whether a card was reworded or replaced. Here it gets both cards wrong:
+
+    mkdir lab
+    cat > lab/drugs.md <<'END'
+    - Half-life of caffeine? :: 5 hours
+    - Which drug blocks NMDA receptors? :: Ketamine
+    END
+    notecards update lab --deck lab.json
+    cat > lab/drugs.md <<'END'
+    - Half-life of nicotine? :: 2 hours
+    - Name an NMDA antagonist :: Ketamine
+    END
+    notecards update lab --deck lab.json
+
+```
+reworded #1 drugs.md:1: Half-life of nicotine?
+  old question: Half-life of caffeine?
+  old answer: 5 hours
+  relearn: 2 hours
+retired #2 drugs.md:2: Which drug blocks NMDA receptors?
+new #3 drugs.md:2: Name an NMDA antagonist
+2 cards: 1 new, 0 restored, 0 moved, 1 reworded, 1 retired; 1 to relearn
+```
+
+**`join OLD NEW`** says that a retired card and an active one are the same card. OLD takes NEW's card,
+and is marked for relearning if either was marked or their answers differ. NEW is given up for good.
+
+    notecards join 2 3 --deck lab.json
+
+```
+joined #3 into #2 drugs.md:2: Name an NMDA antagonist
+1 card left to relearn
+```
+
+**`split ID`** says that an active id went to a different card, and undoes its latest rewording or
+join. The id is retired with the card and the mark that it had just before, so it can be restored or
+joined. The card in your notes gets a new id, with no mark.
+
+    notecards split 1 --deck lab.json
+
+```
+retired #1 drugs.md:1: Half-life of caffeine?
+new #4 drugs.md:1: Half-life of nicotine?
+0 cards left to relearn
+```
+
+You can give several pairs to `join`, or several ids to `split`. They're taken from left to right, and
+if any id can't be used, nothing changes. To find old ids, or tidy your flashcard program, list the
+cards that you no longer study. For an id that was given up, `joined` says where it went.
+
+    notecards export --retired --deck lab.json
+
+```
+id,question,answer,source,joined
+1,Half-life of caffeine?,5 hours,drugs.md:1,
+3,Name an NMDA antagonist,Ketamine,drugs.md:2,2
+```
 
 ## Limits
+
+**Only an id's latest rewording or join can be split, and only once.** So split a wrong guess before
+you edit that card again, which for a hidden phrase means any of its paragraph. A rewording that was
+saved by a version without `split` can't be undone, and that version can't read a deck once this one
+has saved a rewording or a join in it.
 
 **Swapped phrases.** A paragraph's or item's hidden phrases are numbered in the order written, and a
 repeated one counts only the first time. A phrase's card is marked for relearning if its question has
@@ -77,7 +143,7 @@ you only turn around is marked too. A swap isn't marked if you add or remove a p
 update, or if it only moves a phrase's later repeat. Nor can a phrase that's just `[...]` be numbered
 reliably, since it looks like its own gap.
 
-**A correction goes unmarked where it looks just like a move or a restored card.** If one heading has
+**A fix to your notes goes unmarked where it looks just like a move or a restored card.** If one heading has
 `{{A}} inhibits {{B}}` and another has `{{B}} inhibits {{A}}`, swapping both only moves their cards.
 If the two sentences differ very slightly, it may pass for rewording each into the other. And if a
 swap brings back the wording of retired cards, they're restored as they were.
@@ -116,11 +182,26 @@ These are proved of each update, given the cards that were drawn from the notes:
 - No update clears a mark, or marks a new card, or an active one that has kept its wording and its
   place.
 - The active cards are just the ones that were drawn, each as many times as it was drawn.
+- A rewording is remembered with the card and the mark from just before, and nothing else is a step.
+- An id that was given up stays just as it is.
+
+These are proved of each join and each split:
+- It's refused just when an id is unknown or can't be used, and then it changes nothing. Which id the
+  error names, and why, is only tested.
+- It gives its ids the cards and the marks that are described above, and changes no other id.
+- The cards that you study are the same as before, each as many times.
+- No id leaves the deck or is used twice, and one that was given up is never active again.
+
+The rules of updates are proved for any deck, so a correction is proved to last for a card whose
+wording no other card in your notes has. That it lasts for copies of a card is only tested.
 
 These are proved of the saved deck:
 - `update` only saves the deck that it read, brought up to date with the cards that it drew.
 - `relearned` only saves the deck that it read, less the marks that were named. If an id isn't in the
   deck, it clears none.
+- `join` and `split` only save a deck with the same cards to study as the one that they read, in which
+  every id that was given up still is. That they take the ids as you gave them, and save nothing if
+  one is refused, is only tested.
 - `export` and `--dry-run` save nothing.
 - Any deck reads back just as it was saved.
 
@@ -137,9 +218,10 @@ editor's own syntax.
 
 These are only tested, on generated input whose answer is known beforehand: finding the marks and
 their parents, the warnings, following reworded and restored cards, telling copies of a card apart,
-the report and the CSV. So is marking a changed answer that goes under another id, as when two cards
+the report and the CSV tables. So is marking a changed answer that goes under another id, as when two cards
 trade answers.
 
 Recognizing a rewording is a guess. A card that has changed a lot is reported as one retired and one
-new, and a very similar card that replaces another takes over its id. An update of 50,000 cards takes
-about a second, or ten if every one has been reworded.
+new, and a very similar card that replaces another takes over its id, until you join or split them.
+An update of 50,000 cards takes about a second, or ten if every one has been reworded. Joining or
+splitting them all takes about a second.
