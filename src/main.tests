@@ -446,5 +446,6 @@ table Rival  | arguments: Str {
 }
 
 test "so do a correction and another command" (first: Rival, second: Rival) with scenarios {
+  set_time_limit(120s)
   with_guesses(() => check_concurrent(first.arguments, second.arguments))
 }
