@@ -18,6 +18,9 @@ There are none.
    the mark that my corrections gave it.
 10. An id that I've given up is never active again.
 11. Corrections never add, lose or alter a card that I study. Only ids and marks change.
+12. Adding, changing or removing a note's title changes no card's id or mark, and isn't reported as a
+    move or a rewording.
+13. A note's name has no part in the context of a card that's under a level-1 heading.
 
 ## Other rules
 Reading notes:
@@ -53,6 +56,12 @@ Context:
 - In finding a core, a full stop may follow any citation, hashtag or remark, and `#1` is a hashtag.
   Emphasis, backticks, double quotes and square brackets other than a citation's don't get in the way.
 - A parent that's a question or a definition lends only its left side.
+- A card that's under no level-1 heading has its note's name as its outermost context, masked as a
+  heading is. The name is the note's title, or else comes from its file's name. It's no part of a place.
+- A level-1 heading keeps the name from the cards below it even if it's empty or wholly masked. It isn't
+  under itself, so a card that's made from the heading gets the name.
+- A name keeps its colons, braces and comments as they're written. A blank one, as of `_.md`, is left out.
+- Only the first `title:` line is looked at, even if it doesn't count. A letter or digit may be of any script.
 - A card's context is worked out afresh by each update, and a change to it alone isn't reported.
 - The deck's `place` and the CSV's `source` say where a card is. They aren't context, and aren't masked.
 
