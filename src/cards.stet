@@ -2,6 +2,7 @@
 import ./context
 import ./cores { cores_of }
 import ./marks { Kind }
+import ./names { name_of }
 import ./outline
 
 // Where a card is: its note, and the titles of the headings and list items above it.
@@ -40,6 +41,7 @@ pub fn Drawn.add_note(edit self, file: Str, note: Str) {
   }
 
   parsed = outline.parse(note)
+  name = name_of(file)
   var titles = List<Text>()
   for block in parsed.blocks {
     marked = marks.read(block.text, block.line)
@@ -50,7 +52,9 @@ pub fn Drawn.add_note(edit self, file: Str, note: Str) {
 
     if marked.drafts.is_empty() { continue }
     place = Place { file, parents: titles_above(block, parsed.blocks, titles) }
-    for draft in marked.drafts { @cards.push(card_for(draft, place)) }
+    var borrowed = copy place.parents
+    if not block.is_under_top_heading { borrowed.insert(0, name) }
+    for draft in marked.drafts { @cards.push(card_for(draft, place, borrowed)) }
   }
 
   if parsed.unclosed_line is some(line) {
@@ -68,10 +72,10 @@ fn titles_above(block: outline.Block, blocks: [outline.Block], titles: [Text]) -
   above.reversed()
 }
 
-fn card_for(draft: marks.Draft, place: Place) -> Card {
+fn card_for(draft: marks.Draft, place: Place, borrowed: [Text]) -> Card {
   Card {
     kind: draft.kind,
-    context: context.safe_context(place.parents, draft.answer),
+    context: context.safe_context(borrowed, draft.answer),
     question: draft.question,
     answer: draft.answer,
     place,

@@ -1,10 +1,12 @@
 import ./writer { Piece, Style }
 
-fn draw(note: Str) -> Drawn {
+fn draw(note: Str, file: Str = "cells.md") -> Drawn {
   var drawn = Drawn {}
-  drawn.add_note("cells.md", note)
+  drawn.add_note(file, note)
   drawn
 }
+
+fn Drawn.contexts(self) -> List<Text> { @cards.map(card => copy card.context) }
 
 test "a card borrows the headings and list items above it" {
   expect draw("# Cells\n\n- Organelles\n  -\n    - What makes ATP? :: Mitochondria\n").cards == [
@@ -40,6 +42,32 @@ test "a heading may be a card, and isn't its own context" {
     == ["Cells", "Cells > The Krebs cycle"]
 }
 
+test "a card under no level-1 heading borrows its note's name, which isn't part of its place" {
+  drawn = draw("p :: 1\n## Methods\nq :: 2\n\n{each("# Top", "Top\n===")}\nr :: 3\n## Sub\ns :: 4")
+  expect drawn.contexts() == ["cells", "cells > Methods", "Top", "Top > Sub"]
+  expect drawn.cards[1].place == Place { file: "cells.md", parents: ["Methods"] }
+}
+
+test "a level-1 heading keeps the name away even if it lends nothing" {
+  expect draw("{each("#", "# <!-- to do -->", "# ATP")}\n## Fuel\nWhich? :: ATP").contexts()
+    == ["Fuel"]
+}
+
+test "a level-1 heading isn't under itself, or under the one before it" {
+  expect draw("# p :: 1\nq :: 2\n===\nr :: 3").contexts() == ["cells", "cells", "q"]
+}
+
+test "a name is masked as a heading is" {
+  note =
+    "p :: The Krebs cycle\nq :: yeast [@a]\nr :: Krebs cycle in yeast\n## Rate\ns :: yeast > rate"
+  expect draw(note, "Krebs_cycle_in_yeast.md").contexts()
+    == ["[...] in yeast", "Krebs cycle in [...]", "", "Rate"]
+}
+
+test "a blank name is left out" {
+  expect draw("p :: 1\n## Methods\nq :: 2", "_.md").contexts() == ["", "Methods"]
+}
+
 test "warnings say where the mistake is" {
   expect draw("a\n\nb ::\n\n```\nc :: d").warnings == [
     Warning { file: "cells.md", line: 3, message: marks.Mistake.no_answer.message },
@@ -51,6 +79,6 @@ test "just the cards that were marked are drawn, each once and with its parents"
   pieces: List<Piece>,
   style: Style,
 ) {
-  written = writer.write("cells.md", pieces, style)
+  written = writer.write("cells.md", "cells", pieces, style)
   expect draw(written.text) == Drawn { cards: written.cards, warnings: written.warnings }
 }

@@ -57,7 +57,7 @@ test "the saved deck has the cards of every note, and the notes are left as they
 ) with scenarios {
   var files = List<(Text, List<u8>)>(), marked = List<Card>(), warned = ""
   for at, name in ["a.md", "b/c/d é.markdown", "e.TXT"] {
-    written = writer.write(name, contents[at], style)
+    written = writer.write(name, ["a", "d é", "e"][at], contents[at], style)
     marked.extend(written.cards)
     for warning in written.warnings {
       warned.add("notecards: {name}:{warning.line else 0}: {warning.message}\n")

@@ -3,7 +3,7 @@ import ./tokens
 
 // A heading, a list item or a paragraph. Its text has a "\n" wherever the note has a line break,
 // and `parent` is the position of the heading or list item that it's directly under.
-pub data Block { line: Int, text: Text, parent: Size? }
+pub data Block { line: Int, text: Text, parent: Size?, is_under_top_heading: Bool }
 
 pub data Outline {
   blocks: List<Block> = [],
@@ -153,7 +153,8 @@ fn Reader.add_prose(edit self, line: Line) {
 
 fn Reader.add_block(edit self, line: Int, text: Str) -> Size {
   parent = @items.last()?.block else @headings.last()?.block
-  @blocks.push(Block { line, text, parent })
+  is_under_top_heading = @headings.first()?.depth == 1
+  @blocks.push(Block { line, text, parent, is_under_top_heading })
   @blocks.size - 1
 }
 

@@ -101,6 +101,7 @@ pub const dollar_warning = `a mark between dollar signs is read as math; write \
 
 type Writer {
   file: Text,
+  name: Text,
   indent: Text,
   lines: List<Text> = [],
   cards: List<Card> = [],
@@ -110,10 +111,12 @@ type Writer {
   above: Form? = none,
 }
 
-pub fn write(file: Str, pieces: [Piece], style: Style) -> Written {
+// `name` is the name that the note should get from its file.
+pub fn write(file: Str, name: Str, pieces: [Piece], style: Style) -> Written {
   front_matter: List<Text> = if style.has_front_matter { ["---", "no :: no", "---"] } else { [] }
   var writer = Writer {
     file,
+    name,
     indent: if style.has_tabs { "\t" } else { "    " },
     lines: front_matter,
   }
@@ -192,10 +195,11 @@ fn Writer.add_block(edit self, marker: Str, content: Content, wrap: Wrap?) -> Te
   line = @lines.size + 1
   number = "{line}n"
   parents = @headings.filter_map(title => copy title) + @items
+  top: List<Text> = if @headings.first() is some(some(_)) { [] } else { [@name] }
   for (kind, question, answer) in content.sides() {
     @cards.push(Card {
       kind,
-      context: parents.join(" > "),
+      context: (top + parents).join(" > "),
       question: question.replace("N", number),
       answer: answer.replace("N", number),
       place: Place { file: @file, parents },
