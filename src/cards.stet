@@ -41,7 +41,7 @@ pub fn Drawn.add_note(edit self, file: Str, note: Str) {
   }
 
   parsed = outline.parse(note)
-  name = name_of(file)
+  name = name_of(file, parsed.front_matter)
   var titles = List<Text>()
   for block in parsed.blocks {
     marked = marks.read(block.text, block.line)

@@ -68,6 +68,40 @@ test "a blank name is left out" {
   expect draw("p :: 1\n## Methods\nq :: 2", "_.md").contexts() == ["", "Methods"]
 }
 
+test "a title is only read from front matter" {
+  top = each("title: No", "---\ntitle: No", "---\n\ntitle: No\n\n---", "---\na: b\n---\ntitle: No")
+  expect draw("{top}\n\np :: 1").contexts() == ["cells"]
+}
+
+test "a title is masked too, and the file's name doesn't take its place" {
+  expect draw("---\ntitle: REM sleep\n---\np :: rem\nq :: REM sleep.").contexts()
+    == ["[...] sleep", ""]
+}
+
+table Scrap | text: Str {
+  space     | " "
+  colons    | "::"
+  opener    | `{{`
+  closer    | `}}`
+  dollar    | "$"
+  fence     | "```"
+  comment   | "<!--"
+  backslash | `\`
+  link      | "[["
+  accented  | "é"
+  answer    | "ATP"
+}
+
+test "a name makes no cards and no warnings, and never shows the answer" (scraps: List<Scrap>) {
+  name = "On " + scraps.map(scrap => scrap.text).join("")
+  for drawn in [draw("p :: atp", "{name}.md"), draw("---\ntitle: {name}\n---\np :: atp")] {
+    expect drawn.warnings.is_empty() and drawn.cards.size == 1
+    shown = drawn.cards[0].context
+    expect shown.starts_with("On") and not shown.contains("ATP")
+    if not scraps.has(:answer) { expect shown == name.words().list().join(" ") }
+  }
+}
+
 test "warnings say where the mistake is" {
   expect draw("a\n\nb ::\n\n```\nc :: d").warnings == [
     Warning { file: "cells.md", line: 3, message: marks.Mistake.no_answer.message },

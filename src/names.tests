@@ -8,5 +8,36 @@ test "a file's name loses its folders, its last extension and its underscores" {
     ("++.md", "++"),
     ("_.md", ""),
   )
-  expect name_of(file) == name
+  expect name_of(file, []) == name
+}
+
+test "a title loses the space around it, and then one pair of matching quotes" {
+  (rest, name) = each(
+    (" Cell_biology/2.md", "Cell_biology/2.md"),
+    ("Sleep", "Sleep"),
+    (` "Sleep,  dreams: a review"`, "Sleep, dreams: a review"),
+    ("\t\u{a0}' Sleep\u{a0} well '\u{a0}", "Sleep well"),
+    (` "'Sleep'"`, "'Sleep'"),
+    (` ""Sleep""`, `"Sleep"`),
+    (` "Sleep'`, `"Sleep'`),
+    (` "Sleep" # to do`, `"Sleep" # to do`),
+    (" 'It''s'", "It''s"),
+    (" 睡眠", "睡眠"),
+    (" ١٩", "١٩"),
+    (" 1984", "1984"),
+  )
+  expect name_of("x17.md", ["title:{rest}"]) == name
+}
+
+test "a title with no letter or digit doesn't count, and no later one stands in for it" {
+  rest = each("", " >-", " |", ` ""`, ` "`, " ' '", " …")
+  expect name_of("x17.md", ["title:{rest}", "  Sleep", "title: Naps"]) == "x17"
+}
+
+test "only the first line that begins with the key is read" {
+  others: List<Text> = [
+    "  title: a", "\ttitle: b", "subtitle: c", "Title: d", "title : e", "titles: f",
+  ]
+  expect name_of("x17.md", others) == "x17"
+  expect name_of("x17.md", others + ["title: Sleep", "title: Naps"]) == "Sleep"
 }

@@ -6,6 +6,7 @@ import ./tokens
 pub data Block { line: Int, text: Text, parent: Size?, is_under_top_heading: Bool }
 
 pub data Outline {
+  front_matter: List<Text> = [],  // its lines, with the two that open and close it
   blocks: List<Block> = [],
   unclosed_line: Int? = none,  // where code or a comment begins that runs to the note's end
 }
@@ -43,9 +44,10 @@ pub fn parse(note: Str) -> Outline {
   text = note.replace("\r\n", "\n").replace("\r", "\n")
   lines = text.lines().map(line => line.trim_end())
   split = List.filled_by(lines.size, at => split_margin(at + 1, lines[at]))
+  front_matter = lines[..front_matter_size(lines)].map(line => copy line)
   var reader = Reader {}
-  for at in front_matter_size(lines)..split.size { reader.add(split[at], below: split[at + 1..]) }
-  Outline { blocks: reader.blocks, unclosed_line: reader.verbatim?.line }
+  for at in front_matter.size..split.size { reader.add(split[at], below: split[at + 1..]) }
+  Outline { front_matter, blocks: reader.blocks, unclosed_line: reader.verbatim?.line }
 }
 
 // Returns how many lines the YAML at the top takes. A rule with a blank line below isn't YAML.

@@ -87,11 +87,19 @@ pub table LineEnd | text: Str {
   tab             | "\t\r\n"
 }
 
+pub table FrontMatter | text: Str                                | title: Str? {
+  absent              | ""                                       | none
+  untitled            | "---\nno :: no\n---"                     | none
+  titled              | "---\ntitle: A_study\n---"               | "A_study"
+  marked              | "---\nin:\n  title: no\ntitle: 'x ::  \{\{y}} \{\{'\n..." | `x :: {{y}} {{`
+  folded              | "---\ntitle: >-\n  no\n\ntitle: no\n---" | none
+}
+
 pub data Style {
   has_tabs: Bool,
   is_quoted: Bool,
   has_byte_order_mark: Bool,
-  has_front_matter: Bool,
+  front_matter: FrontMatter,
   line_end: LineEnd,
 }
 
@@ -111,12 +119,12 @@ type Writer {
   above: Form? = none,
 }
 
-// `name` is the name that the note should get from its file.
+// `name` is the name that the note should get from its file, if it has no title.
 pub fn write(file: Str, name: Str, pieces: [Piece], style: Style) -> Written {
-  front_matter: List<Text> = if style.has_front_matter { ["---", "no :: no", "---"] } else { [] }
+  front_matter = style.front_matter.text.lines().map(line => copy line)
   var writer = Writer {
     file,
-    name,
+    name: style.front_matter.title else name,
     indent: if style.has_tabs { "\t" } else { "    " },
     lines: front_matter,
   }
