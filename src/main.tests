@@ -391,6 +391,98 @@ test "wrong guesses of both kinds are corrected, and stay so" with scenarios {
   })
 }
 
+test "cards get their notes' names, and a new title changes nothing else" with scenarios {
+  with_notes(() => {
+    write_file(
+      "notes/cells.md",
+      "Who named the cell? :: Hooke\n\n# Organelles\nWhich one makes ATP? :: Mitochondria\n",
+    )
+    write_file("notes/papers/Lee_et_al.2021.md", "## Methods\n- Design\n  - Sample size? :: 86\n")
+    write_file("notes/smith2019.md", "Sample size? :: 24\n")
+    rem = "REM recurs every \{\{90 minutes}}.\n"
+    write_file(
+      "notes/x17.md",
+      "---\ntags: [sleep]\ntitle: \"Sleep,  dreams: a review\"\n---\n{rem}",
+    )
+    expect output_of("update notes") == """
+      new #1 cells.md:1: Who named the cell?
+      new #2 cells.md:4: Which one makes ATP?
+      new #3 papers/Lee_et_al.2021.md:3: Sample size?
+      new #4 smith2019.md:1: Sample size?
+      new #5 x17.md:5: REM recurs every [...].
+      5 cards: 5 new, 0 restored, 0 moved, 0 reworded, 0 retired; 0 to relearn
+
+      """
+
+    expect output_of("export") == """
+      id,context,question,answer,relearn,source
+      1,cells,Who named the cell?,Hooke,,cells.md:1
+      2,Organelles,Which one makes ATP?,Mitochondria,,cells.md:4
+      3,Lee et al.2021 > Methods > Design,Sample size?,86,,papers/Lee_et_al.2021.md:3
+      4,smith2019,Sample size?,24,,smith2019.md:1
+      5,"Sleep, dreams: a review",REM recurs every [...].,90 minutes,,x17.md:5
+
+      """
+
+    write_file(
+      "notes/cells.md",
+      "---\ntitle: Cell_biology\n---\nWho named the cell? :: Hooke\n\n"
+        + "Organelles\n==========\nWhich one makes ATP? :: Mitochondria\n",
+    )
+    write_file(
+      "notes/smith2019.md",
+      "---\njournal:\n  title: Nature\ntitle: 'Smith :: naps'\n---\nSample size? :: 24\n",
+    )
+    write_file("notes/x17.md", "---\ntitle: >-\n  Sleep and dreams\n---\n{rem}")
+    expect output_of("update notes")
+      == "5 cards: 0 new, 0 restored, 0 moved, 0 reworded, 0 retired; 0 to relearn\n"
+
+    expect output_of("export") == """
+      id,context,question,answer,relearn,source
+      1,Cell_biology,Who named the cell?,Hooke,,cells.md:4
+      2,Organelles,Which one makes ATP?,Mitochondria,,cells.md:8
+      3,Lee et al.2021 > Methods > Design,Sample size?,86,,papers/Lee_et_al.2021.md:3
+      4,Smith :: naps,Sample size?,24,,smith2019.md:6
+      5,x17,REM recurs every [...].,90 minutes,,x17.md:5
+
+      """
+  })
+}
+
+test "a deck from before there were names gets them, and only a real move is reported"
+    with scenarios {
+  saved = """
+    \{"cards": [
+      \{"id": 1, "retired": false, "relearn": false, "card": \{"kind": "question",
+        "context": "Results", "question": "Effect size?", "answer": "d = 0.8",
+        "place": \{"file": "inbox.md", "parents": ["Results"]}, "line": 2}},
+      \{"id": 2, "retired": false, "relearn": false, "card": \{"kind": "hidden_phrase",
+        "context": "", "question": "Power is [...].", "answer": "1 - beta",
+        "place": \{"file": "stats.txt", "parents": []}, "line": 1}}
+    ]}
+    """
+  with_notes(() => {
+    write_file("deck.json", saved)
+    write_file("notes/cells.md", "")
+    write_file("notes/jones_2023.md", "## Results\nEffect size? :: d = 0.8\n")
+    write_file("notes/stats.txt", "Power is \{\{1 - beta}}.\n")
+    expect output_of("update notes") == """
+      moved #1 jones_2023.md:2: Effect size?
+        from: inbox.md > Results
+        to: jones_2023.md > Results
+      2 cards: 0 new, 0 restored, 1 moved, 0 reworded, 0 retired; 0 to relearn
+
+      """
+
+    expect output_of("export") == """
+      id,context,question,answer,relearn,source
+      1,jones 2023 > Results,Effect size?,d = 0.8,,jones_2023.md:2
+      2,stats,Power is [...].,1 - beta,,stats.txt:1
+
+      """
+  })
+}
+
 test "export prints the saved deck" with scenarios {
   with_edited_notes(() => {
     stdout = """
