@@ -1,3 +1,8 @@
+import ./deck { Deck }
+import ./report
+import ./samples { draw, listing }
+import ./writer { FrontMatter }
+
 test "a file's name loses its folders, its last extension and its underscores" {
   (file, name) = each(
     ("smith2019.md", "smith2019"),
@@ -40,4 +45,47 @@ test "only the first line that begins with the key is read" {
   ]
   expect name_of("x17.md", others) == "x17"
   expect name_of("x17.md", others + ["title: Sleep", "title: Naps"]) == "Sleep"
+}
+
+// With so few lines to choose from, the notes often have copies, moves and rewordings.
+table Line    | text: Str {
+  top_heading | "# Top"
+  subheading  | "## Sub"
+  question    | "p :: 1"
+  new_answer  | "p :: 2"
+  phrases     | `The {{1}} comes before {{2}}.`
+  swapped     | `The {{2}} comes before {{1}}.`
+}
+
+type Lines = List<Line> where it.size <= 5
+
+// If it has no lines, only the note's front matter changes.
+type Revision { front_matter: FrontMatter, lines: Lines? }
+
+// Updates the deck, and returns the report's totals.
+fn update(edit deck: Deck, notes: [Text]) -> Text {
+  before = replace(edit deck, deck.updated(draw("a.md|{notes[0]}|b.md|{notes[1]}")))
+  report.describe(before, deck).last() else panic("a report ends with its totals")
+}
+
+test "any history of the notes goes the same with changing titles as with none" (
+  history: List<[Revision; 2]>,
+) {
+  var plain = Deck(), titled = Deck()
+  var bodies: List<Text> = ["", ""]
+  for revisions in history {
+    var notes = List<Text>()
+    for at, revision in revisions {
+      if revision.lines is some(lines) { bodies[at] = lines.map(line => line.text).join("\n\n") }
+      notes.push("{revision.front_matter.text}\n{bodies[at]}")
+    }
+
+    expect update(edit titled, notes) == update(edit plain, bodies)
+    expect listing(titled) == listing(plain)
+    for at, entry in titled.entries {
+      place = entry.card.place
+      expect place == plain.entries[at].card.place
+      if place.parents.has("Top") { expect entry.card.context == place.parents.join(" > ") }
+    }
+  }
 }

@@ -71,3 +71,12 @@ for _ in range(2):
     last = run("update", "notes")[-1]
     items = [(start, second, middle, first) for start, first, middle, second in items]
 assert last.endswith("50,000 reworded, 0 retired; 50,000 to relearn"), last
+
+# That note has no top heading, so a title becomes every card's context, and changes nothing else.
+with open("notes/all.md", "r+") as note:
+    body = note.read()
+    note.seek(0)
+    note.write(f"---\ntitle: Reading 2019\n---\n{body}")
+assert run("update", "notes") == [
+    "50,000 cards: 0 new, 0 restored, 0 moved, 0 reworded, 0 retired; 50,000 to relearn"]
+assert {row.split(",")[1] for row in run("export")[1:]} == {"Reading 2019"}
