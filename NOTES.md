@@ -1,7 +1,12 @@
 # Notes
 
 ## Open questions
-There are none.
+- Should front matter be allowed to begin with a blank line? It can't today. So if you delete a first
+  `title:` line and leave a blank line that was below it, the rest is read as part of the note, and
+  may become a heading that moves its cards, against rule 12. Allowing it would lose the cards between
+  two rules at the top of a note, against rule 5, so rule 5 is kept.
+- Should the answer `read_csv` mask the name of read_csv.md? That name is "read csv", which doesn't
+  contain the answer, so it's shown, as such a heading is.
 
 ## Rules that must always hold
 1. A card that I haven't changed, and whose wording no other card shares, keeps its identity wherever

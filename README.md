@@ -69,6 +69,37 @@ Keep deck.json, since it's the only record of the ids. The exit code is 1 if the
 can't be read or saved or an id can't be used, 2 for a wrong command line, and 3 if the output was
 lost.
 
+## Telling which note a card is from
+
+If a card is under no level-1 heading (`#`, or underlined with `==`), its context begins with its
+note's name:
+
+    mkdir papers
+    echo 'Sample size? :: 24' > papers/smith_2019.md
+    cat > papers/x17.md <<'END'
+    ---
+    title: "Sleep and dreams"
+    ---
+    ## Methods
+    Sample size? :: 86
+    END
+    notecards update papers --deck papers.json > /dev/null
+    notecards export --deck papers.json
+
+```
+id,context,question,answer,relearn,source
+1,smith 2019,Sample size?,24,,smith_2019.md:1
+2,Sleep and dreams > Methods,Sample size?,86,,x17.md:5
+```
+
+The name is the note's title: the rest of the first line in its front matter that begins with `title:`,
+with no indentation, less one pair of quotes around it. If there's none, or it has no letter or digit,
+the name is the file's, without its folders or its last extension, and with a space for each
+underscore. A name is masked as a heading is, and its marks make no cards and no warnings.
+
+The name is only context, so a new title moves no card and rewords none. A deck that you already have
+gets the names at its next update, with nothing reported for them.
+
 ## Correcting a wrong guess
 
 An update has to guess whether a card was reworded or replaced. Here it gets both cards wrong:
@@ -152,8 +183,12 @@ swap brings back the wording of retired cards, they're restored as they were.
 or "an", and without any run of `[@citations]`, `#hashtags` and `(remarks)` at its end, each after a
 space, with or without a final full stop. If nothing is left, as of `A (adenine)`, only the whole
 answer is masked. Other near matches may still show: "Hippocampus" for "dorsal hippocampus" or
-"hippocampi", and "Krebs_cycle" for "Krebs cycle". A short core masks every word that has it, so
-"a cell" masks "Excellent".
+"hippocampi", "Krebs_cycle" for "Krebs cycle", and "read csv", the name of read_csv.md, for "read_csv".
+A short core masks every word that has it, so "a cell" masks "Excellent".
+
+**Front matter can't begin with a blank line.** If deleting a title would leave one just below the
+first `---`, delete that too. Otherwise the rest is read as part of the note, and may become a heading
+that moves the cards below it.
 
 **Dollar signs.** Two of them may make math of what's between, as in `US$? :: 500$`, so write `\$` for
 a dollar sign. Math between single dollar signs gets a warning if it holds colons that would
@@ -215,6 +250,9 @@ The check compares them as they're written, as they're displayed and in a looser
 last two see through links, tags, highlights, math, case, accents, quotes and hyphens is only tested,
 as is that the rest of the context is kept. They know common Markdown and simple TeX, and not every
 editor's own syntax.
+
+That check covers a note's name too. Finding the name is only tested, as is that it's left out under a
+level-1 heading, and that a title changes no card's id, mark, place or wording.
 
 These are only tested, on generated input whose answer is known beforehand: finding the marks and
 their parents, the warnings, following reworded and restored cards, telling copies of a card apart,
