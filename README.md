@@ -202,62 +202,61 @@ new cards get those ids. Delete a card from your notes instead, which retires it
 
 ## What's proved, and what's tested
 
-These are proved of each update, given the cards that were drawn from the notes:
+The proofs begin once the cards have been drawn from your notes. Reading the notes is only tested:
+finding each mark, its whole question and answer, its parents and any warning. So if a card is misread,
+the rules below hold for it as it was read.
+
+These are proved of each update:
 - A card whose question and answer haven't changed keeps its id wherever it moves, if no other card
-  in the notes, before or after, has the same two.
+  in the notes, before or after, has the same two. Telling such copies apart is only tested.
 - No two cards in the deck have the same id, and no id ever leaves the deck.
+- The cards to study are just the ones that were drawn, each as many times as it was drawn.
 - A retired card is kept as it was, and its id only ever goes to a card with the same question and
   answer. That it does get its id back is only tested.
 - An active card's id only goes to a card with the same question, or to one that the program scores
-  as alike. That the score tells a rewording from an unrelated card is only tested.
-- The limits on that score are higher for a card that has moved, and higher again if it has moved
-  far. That the right ones are applied is only tested.
+  as alike. That a reworded card does keep its id, and an unrelated one doesn't take it, is only tested.
+- The score that's needed is higher for a card that has moved, and higher again if it has moved far.
+  That each card is held to the right one is only tested.
 - If the answer under an id changes, it's marked for relearning. So is a hidden phrase that's found to
-  fill another blank. Finding that, and so marking both cards of a swap, is only tested.
-- No update clears a mark, or marks a new card, or an active one that has kept its wording and its
-  place.
-- The active cards are just the ones that were drawn, each as many times as it was drawn.
-- A rewording is remembered with the card and the mark from just before, and nothing else is a step.
-- An id that was given up stays just as it is.
+  fill another blank. Finding that, and so marking both cards of a swap, is only tested. So is marking
+  two cards that trade answers, where each id follows its answer.
+- No update clears a mark. Nor does it mark a new card, or an active one that has kept its wording and
+  its place.
+- When a card is reworded, its old wording and mark are kept for `split`. No other change in an update
+  replaces them.
+- An id that was given up in a join stays just as it is.
 
 These are proved of each join and each split:
 - It's refused just when an id is unknown or can't be used, and then it changes nothing. Which id the
   error names, and why, is only tested.
-- It gives its ids the cards and the marks that are described above, and changes no other id.
+- It gives its ids the cards and the marks that "Correcting a wrong guess" describes, and changes no
+  other id.
 - The cards that you study are the same as before, each as many times.
 - No id leaves the deck or is used twice, and one that was given up is never active again.
-
-The rules of updates are proved for any deck, so a correction is proved to last for a card whose
-wording no other card in your notes has. That it lasts for copies of a card is only tested.
+- If your notes haven't changed, the next update keeps the ids and marks that it gave. For copies of
+  a card, that's only tested.
 
 These are proved of the saved deck:
 - `update` only saves the deck that it read, brought up to date with the cards that it drew.
-- `relearned` only saves the deck that it read, less the marks that were named. If an id isn't in the
-  deck, it clears none.
+- `relearned` only saves the deck that it read, less the marks that were named.
 - `join` and `split` only save a deck with the same cards to study as the one that they read, in which
-  every id that was given up still is. That they take the ids as you gave them, and save nothing if
-  one is refused, is only tested.
+  every id that was given up still is. That its ids and marks are the ones that you asked for is only
+  tested.
 - `export` and `--dry-run` save nothing.
 - Any deck reads back just as it was saved.
 
-Those proofs stop where the bytes are handed to the library call that replaces the file. That they
-get there, and that the deck survives a crash, a full disk or two runs at once, is only tested. The
-runtime keeps the program from writing to any file but the deck.
+Writing the file is only tested: that a change reaches the disk, that a refused command saves nothing,
+and that the deck survives a crash, a full disk or two runs at once. So is all that's printed, in the
+report and the CSV tables. The runtime keeps the program from changing your other files.
 
-A card's context is checked on every call not to contain its answer or the core that was found in it,
-and it's proved that no card is drawn without passing that check. Finding the core is only tested.
-The check compares them as they're written, as they're displayed and in a looser spelling. That those
-last two see through links, tags, highlights, math, case, accents, quotes and hyphens is only tested,
-as is that the rest of the context is kept. They know common Markdown and simple TeX, and not every
-editor's own syntax.
-
-That check covers a note's name too. Finding the name is only tested, as is that it's left out under a
-level-1 heading, and that a title changes no card's id, mark, place or wording.
-
-These are only tested, on generated input whose answer is known beforehand: finding the marks and
-their parents, the warnings, following reworded and restored cards, telling copies of a card apart,
-the report and the CSV tables. So is marking a changed answer that goes under another id, as when two cards
-trade answers.
+Each card's context, with its note's name, is checked at every update not to contain the answer or the
+answer's core. It's proved that no card is drawn without passing that check. These are only tested:
+- Finding the core.
+- That the check sees through links, tags, highlights, math, case, accents, quotes and hyphens. It
+  knows common Markdown and simple TeX, and not every editor's own syntax.
+- That the rest of the context is kept.
+- Finding a note's name, and leaving it out under a level-1 heading.
+- That a title changes no card's id, mark, place or wording.
 
 Recognizing a rewording is a guess. A card that has changed a lot is reported as one retired and one
 new, and a very similar card that replaces another takes over its id, until you join or split them.
