@@ -97,6 +97,52 @@ test "another blank is only given as the reason for a new mark that has no other
   ]
 }
 
+test "answers that are swapped while their questions are tidied are both to be relearned" {
+  earlier = [
+    "capitals.md|Capital of Slovakia :: Ljubljana\nCapital of Slovenia :: Bratislava",
+    "drugs.md|## Caffeine\nhalf life? :: 2 hours\n## Nicotine\nhalf life? :: 5 hours",
+    "eeg.md|- Alpha waves are \{\{4-8 Hz}}\n- Theta waves are \{\{8-12 Hz}}",
+    "sleep.md|- stage one lasts \{\{5 minutes}}\n- stage two lasts \{\{20 minutes}}",
+  ]
+  later = [
+    "capitals.md|Capital of Slovakia? :: Bratislava\nCapital of Slovenia? :: Ljubljana",
+    "drugs.md|## Caffeine\nHalf-life? :: 5 hours\n## Nicotine\nHalf-life? :: 2 hours",
+    "eeg.md|- Alpha waves are \{\{8-12 Hz}}.\n- Theta waves are \{\{4-8 Hz}}.",
+    "sleep.md|- Stage two lasts \{\{20 minutes}}.\n- Stage one lasts \{\{5 minutes}}.",
+  ]
+  expect last_report([earlier.join("|"), later.join("|")]) == [
+    "reworded #1 capitals.md:1: Capital of Slovakia?",
+    "  old question: Capital of Slovakia",
+    "  old answer: Ljubljana",
+    "  relearn: Bratislava",
+    "reworded #2 capitals.md:2: Capital of Slovenia?",
+    "  old question: Capital of Slovenia",
+    "  old answer: Bratislava",
+    "  relearn: Ljubljana",
+    "reworded #3 drugs.md:2: Half-life?",
+    "  old question: half life?",
+    "  old answer: 2 hours",
+    "  relearn: 5 hours",
+    "reworded #4 drugs.md:4: Half-life?",
+    "  old question: half life?",
+    "  old answer: 5 hours",
+    "  relearn: 2 hours",
+    "reworded #5 eeg.md:1: Alpha waves are [...].",
+    "  old question: Alpha waves are [...]",
+    "  old answer: 4-8 Hz",
+    "  relearn: 8-12 Hz",
+    "reworded #6 eeg.md:2: Theta waves are [...].",
+    "  old question: Theta waves are [...]",
+    "  old answer: 8-12 Hz",
+    "  relearn: 4-8 Hz",
+    "reworded #7 sleep.md:2: Stage one lasts [...].",
+    "  old question: stage one lasts [...]",
+    "reworded #8 sleep.md:1: Stage two lasts [...].",
+    "  old question: stage two lasts [...]",
+    "8 cards: 0 new, 0 restored, 0 moved, 8 reworded, 0 retired; 6 to relearn",
+  ]
+}
+
 // What a reader can learn of a card from the reports.
 type Known {
   path: Text,
