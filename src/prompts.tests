@@ -1,0 +1,85 @@
+// These tests swap answers while tidying the notes, and look at what she's asked to study again.
+import unicode
+import ./deck { Deck }
+import ./samples { File, draw }
+
+// Each is much like the one beside it, so a guess by likeness would go by the answers.
+table Subject | words: Str {
+  alpha       | "größe of an alpha wave"
+  theta       | "größe of a theta wave"
+  below       | "sign of x < 0"
+  above       | "sign of x > 0"
+}
+
+type Tidying = untidied | full_stop | shouted | hyphenated | run_together | quoted
+
+fn Tidying.apply(self, words: Str) -> Text {
+  match self {
+    :untidied => words
+    :full_stop => "{words}."
+    :shouted => unicode.upper(words)
+    :hyphenated => "¿{words.replace(" of ", "-of – ")}?"
+    :run_together => words.replace(" of ", "of ")
+    :quoted => "“*{words.replace("of", "`of`")}*”…"
+  }
+}
+
+type Section = top | caffeine | nicotine
+type Slot { file: File, section: Section, subject: Subject, is_hidden: Bool }
+type Answer = slow | fast | unknown
+type Tidied { slot: Slot, answer: Answer, earlier: Tidying, later: Tidying }
+type Tidieds = List<Tidied> where it.size <= 6
+
+fn Slot.card(self, tidying: Tidying, answer: Str) -> Card {
+  heading = if @section is :top { "" } else { "# {@section.name}" }
+  question = tidying.apply(@subject.words)
+  text = if @is_hidden { "\{\{{answer}}} is {question}" } else { "{question} :: {answer}" }
+  draw("{@file.name}|{heading}\n{text}")[0]
+}
+
+// A question that's asked twice in one place has no one answer there.
+fn one_in_each_slot(cards: [Tidied]) -> List<Tidied> {
+  Map.of(cards, card => (card.slot, copy card)).values()
+}
+
+// A new card is learned from the start.
+fn is_to_study(card: Card, was: Deck, now: Deck) -> Bool {
+  now.entries.any(entry => {
+    not entry.retired and entry.card == card and (entry.relearn or entry.id > was.entries.size)
+  })
+}
+
+test "any two answers that are swapped are to be studied, however each question is tidied" (
+  drawn: Tidieds,
+) {
+  cards = one_in_each_slot(drawn)
+  was = Deck().updated(cards.map(each => each.slot.card(each.earlier, each.answer.name)))
+  for second in 0..cards.size {
+    for first in 0..second {
+      var answers = cards.map(each => each.answer)
+      if answers[first] == answers[second] { continue }
+      answers.swap(first, second)
+      later =
+        List.filled_by(cards.size, at => { cards[at].slot.card(cards[at].later, answers[at].name) })
+
+      now = was.updated(later)
+      expect is_to_study(later[first], was, now) and is_to_study(later[second], was, now)
+    }
+  }
+}
+
+// No answer is used twice, so no card's wording can turn up in another slot.
+test "a tidied question keeps its id, and is marked just if its answer has changed" (
+  drawn: Tidieds,
+) {
+  cards = one_in_each_slot(drawn)
+  earlier = List.filled_by(cards.size, at => cards[at].slot.card(cards[at].earlier, "{at}"))
+  later = List.filled_by(cards.size, at => {
+    answer = if cards[at].answer is :unknown { "unknown {9 - at}" } else { "{at}" }
+    cards[at].slot.card(cards[at].later, answer)
+  })
+
+  now = Deck().updated(earlier).updated(later.reversed())
+  expect now.entries.map(entry => (entry.card, entry.relearn))
+    == List.filled_by(cards.size, at => (later[at], cards[at].answer is :unknown))
+}
