@@ -1,6 +1,9 @@
 # Notes
 
 ## Open questions
+- Does "exact matches go first" put every exact match before a tidied question? I took it to mean the
+  ones that go before an unchanged question, and then that question itself. So a question that's tidied
+  in its place keeps its id even if its new wording is a retired card's, or that of a copy elsewhere.
 - Should front matter be allowed to begin with a blank line? It can't today. So if you delete a first
   `title:` line and leave a blank line that was below it, the rest is read as part of the note, and
   may become a heading that moves its cards, against rule 12. Allowing it would lose the cards between
@@ -26,6 +29,8 @@
 12. Adding, changing or removing a note's title changes no card's id or mark, and isn't reported as a
     move or a rewording.
 13. A note's name has no part in the context of a card that's under a level-1 heading.
+14. If I swap two cards' answers in place, also changing only their questions' case, spacing or
+    punctuation, both are still marked, within the limits in README.md.
 
 ## Other rules
 Reading notes:
@@ -74,8 +79,11 @@ Identity:
 - A card's wording is its question and its answer. Its place is its file and its parents' titles. So a
   renamed heading moves the cards below it, and a new line number doesn't.
 - Cards are matched in this order: unique wording; the same wording in the same place; the same
-  question in the same place; the same wording elsewhere; a retired card's exact wording; a question
-  that no other card asks; and likeness, which has to be closer for a card that has also moved.
+  question in the same place; a question that's only tidied, in the same place; the same wording
+  elsewhere; a retired card's exact wording; a question that no other card asks; and likeness, which
+  has to be closer for a card that has also moved.
+- A question is only tidied if it changes just in case, spacing or punctuation. One that's nothing but
+  punctuation is compared as it's written.
 - Copies of a card that stay in one place keep the order that they were written in, whatever their ids.
   If some of them are deleted, the oldest ids stay.
 - Copies of a card that have moved are told apart by the end of their path, then by their parents,
@@ -83,7 +91,8 @@ Identity:
 - If two cards with the same question trade answers, each id follows its wording, and both are marked.
 - A card that has moved is marked for relearning if its question has just lost another answer nearer
   to its new place than the card itself was. For a restored card, anywhere counts, and it hasn't
-  kept its place even if it comes back to the old one.
+  kept its place even if it comes back to the old one. In the new place itself, a question that
+  differs only by tidying counts as the same one.
 - A glossary's entries have their hidden phrases numbered apart. A phrase that's swapped with another
   entry's is marked as a changed answer.
 - If two sentences that mirror each other are both swapped, an id may go to the other sentence's card.

@@ -174,6 +174,16 @@ you only turn around is marked too. A swap isn't marked if you add or remove a p
 update, or if it only moves a phrase's later repeat. Nor can a phrase that's just `[...]` be numbered
 reliably, since it looks like its own gap.
 
+**Swapped answers, with tidied questions.** A question that stays in its place, and changes only in
+case, spacing or punctuation, keeps its id just as an unchanged one does, so two answers that you swap
+meanwhile are both marked. Exact matches go first, so an id still follows a question and answer that turn
+up unchanged somewhere else, and the card that it leaves behind may come out as new. Punctuation includes
+`*`, `_`, `#`, hyphens and backticks, but not accents, a gap's `[...]`, or symbols such as `+`, `<`, `$`
+and `|`. A swap may go unmarked if, in the same update, you:
+- change the questions' words, accents or symbols
+- both tidy the questions and move them, which renaming their note or a heading above them does
+- tidy two questions in one place that differ only in case, spacing or punctuation, such as `C` and `C#`.
+
 **A fix to your notes goes unmarked where it looks just like a move or a restored card.** If one heading has
 `{{A}} inhibits {{B}}` and another has `{{B}} inhibits {{A}}`, swapping both only moves their cards.
 If the two sentences differ very slightly, it may pass for rewording each into the other. And if a
@@ -213,8 +223,9 @@ These are proved of each update:
 - The cards to study are just the ones that were drawn, each as many times as it was drawn.
 - A retired card is kept as it was, and its id only ever goes to a card with the same question and
   answer. That it does get its id back is only tested.
-- An active card's id only goes to a card with the same question, or to one that the program scores
-  as alike. That a reworded card does keep its id, and an unrelated one doesn't take it, is only tested.
+- An active card's id only goes to a card with the same question, to one in the same place whose
+  question the program finds to be only tidied, or to one that it scores as alike. That a tidied or
+  reworded card does keep its id, and an unrelated one doesn't take it, is only tested.
 - The score that's needed is higher for a card that has moved, and higher again if it has moved far.
   That each card is held to the right one is only tested.
 - If the answer under an id changes, it's marked for relearning. So is a hidden phrase that's found to

@@ -1,7 +1,8 @@
 // Draws the cards from one note.
+import unicode
 import ./context
 import ./cores { cores_of }
-import ./marks { Kind }
+import ./marks { Kind, gap }
 import ./names { name_of }
 import ./outline
 
@@ -17,6 +18,23 @@ pub fn Place.ending(self, names: Int) -> Place {
 }
 
 pub data Card { kind: Kind, context: Text, question: Text, answer: Text, place: Place, line: Int }
+
+// The question without its case, spacing and punctuation, unless punctuation is all that it has.
+// Its gaps stay, and so do symbols such as < and +.
+pub fn Card.bare_question(self) -> Text {
+  bare = @question.split_text(gap).map(piece => bare_words(piece)).join(gap)
+  if bare.is_empty() { @question } else { bare }
+}
+
+fn bare_words(text: Str) -> Text {
+  var bare = ""
+  for char in unicode.fold_full(text).chars {
+    is_punctuation = char == '`' or unicode.category(char).label.starts_with("P")
+    if not (is_punctuation or char.is_space()) { bare.push_char(char) }
+  }
+
+  bare
+}
 
 pub data Warning { file: Text, line: Int?, message: Text }
 

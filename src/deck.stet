@@ -94,7 +94,8 @@ pub fn Deck.updated(self, found: [Card]) -> Deck {
     if was.retired { identity.same_wording(result.entries[at].card, was.card) }
   }
 
-  // An active card's id only goes to a card that asks the same question, or that's much like it.
+  // An active card's id only goes to a card that asks the same question, or that's much like it. In
+  // the same place, the question may have been tidied.
   claim every at, was in @entries {
     result.entries[at].retired or identity.may_succeed(was, result.entries[at].card)
   }

@@ -75,6 +75,11 @@ test "so they are if their note is renamed at the same time, or their headings a
     == ["1 b p=yes relearn", "2 a p=no relearn"]
 }
 
+test "or if just one question is tidied, so that it has the other's spelling" {
+  expect after(["a|p :: yes|b|P? :: no", "a|P? :: no|b|P? :: yes"])
+    == ["1 b P?=yes relearn", "2 a P?=no relearn"]
+}
+
 test "a card that moves and goes back to a retired answer is relearned" {
   expect after(["a|p :: 5", "", "a|p :: 10", "b|p :: 5"]) == ["1 b p=5 relearn", "2 a p=10 retired"]
 }

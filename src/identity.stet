@@ -35,7 +35,9 @@ pub spec fn may_succeed(entry: Entry, card: Card) -> Bool {
     return entry.joined is none and same_wording(entry.card, card)
   }
 
-  entry.card.question == card.question or likeness.are_alike(entry.card, card)
+  entry.card.question == card.question
+    or (entry.card.place == card.place and entry.card.bare_question() == card.bare_question())
+    or likeness.are_alike(entry.card, card)
 }
 
 spec fn is_well_founded(matches: Matching, known: [Entry], found: [Card]) -> Bool {
@@ -72,10 +74,11 @@ fn pair_the_rest(edit matches: Matching, known: [Entry], found: [Card]) {
   claim matches.extends(old matches)
   claim if is_well_founded(old matches, known, found) { is_well_founded(matches, known, found) }
 
-  // Copies of a card are told apart by where they are. A question that's still in its place is
-  // taken for corrected before it's taken for a copy that has moved in.
+  // Copies of a card are told apart by where they are. A question that's still in its place, as it
+  // was or only tidied, is taken for corrected before it's taken for a copy that has moved in.
   pair_in_place(edit matches, known, found)
   pair_if_unique(edit matches, known, found, card => (card.question, card.place))
+  pair_if_unique(edit matches, known, found, card => (card.bare_question(), card.place))
   pair_copies(edit matches, known, found, :active)
 
   pair_in_order(edit matches, known, found, :retired, card => card.place)

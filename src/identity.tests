@@ -41,6 +41,24 @@ test "a question that stays in its place keeps its identity with a new answer" {
   expect ids("a|p :: no", "a|p :: yes", retired: "b|p :: yes") == [1]
 }
 
+test "so does one that's only tidied, once the exact matches are made" {
+  expect ids("a|p :: no|b|p :: yes", "a|P? :: yes|b|P? :: no") == [1, 2]
+  expect ids("a|p :: no", "a|P? :: yes", retired: "b|P? :: yes") == [1]
+  expect ids("a|C :: 1\nC# :: 2", "a|C# :: 3\nC :: 4") == [2, 1]
+  expect ids("a|C :: 1\nC# :: 2", "a|C? :: 2\nC# :: 1") == [1, 2]
+  expect ids("a|p :: 1", "a|P? :: 1|b|p :: 1") == [0, 1]
+}
+
+test "questions that differ in an accent, a symbol or a gap are told apart as they're tidied" {
+  (first, second) = each(("si", "sí"), ("C", "C++"), ("[...] x", "x [...]"))
+  expect ids("a|{first} :: 1\n{second} :: 2", "a|{first}? :: 2\n{second}? :: 1") == [1, 2]
+}
+
+test "a question isn't just tidied if it has moved too, or if it's nothing but punctuation" {
+  expect ids("a|p :: 1", "b|P? :: 2") == [0]
+  expect ids("a|? :: 1", "a|! :: 2") == [0]
+}
+
 test "a question that moves and gets a new answer is followed only if no other card asks it" {
   expect ids("a|p :: 1", "b|p :: 2") == [1]
   expect ids("a|p :: 1|c|p :: 3", "b|p :: 2|c|p :: 3") == [0, 2]

@@ -7,17 +7,26 @@ import ./deck { Entry }
 // A question as she meets it, with something that says where.
 pub type Prompt { question: Text, near: Landmark }
 
-// All but the first outlast some change of place, such as a renamed note or heading.
-type Landmark = place(Place) | ending(Place) | parents(List<Text>) | file(Text) | anywhere
+// `tidied` goes with the bare question, so it outlasts a change of case, spacing or punctuation.
+// Those after it outlast some change of place, such as a renamed note or heading.
+type Landmark =
+  | place(Place)
+  | tidied(Place)
+  | ending(Place)
+  | parents(List<Text>)
+  | file(Text)
+  | anywhere
 
 // The most exact goes first.
 fn prompts_of(card: Card) -> List<Prompt> {
   place = card.place
-  var landmarks: List<Landmark> = [:place(place)]
+  var landmarks: List<Landmark> = [:place(place), :tidied(place)]
   for names in reverse 1..=place.depth() { landmarks.push(:ending(place.ending(names))) }
   if not place.parents.is_empty() { landmarks.push(:parents(place.parents)) }
   landmarks.extend([Landmark.file(place.file), Landmark.anywhere])
-  landmarks.map(near => Prompt { question: card.question, near })
+  landmarks.map(near => {
+    Prompt { question: if near is :tidied(_) { card.bare_question() } else { card.question }, near }
+  })
 }
 
 // Finds the prompts that have lost an answer.

@@ -34,7 +34,10 @@ fn Slot.card(self, tidying: Tidying, answer: Str) -> Card {
   heading = if @section is :top { "" } else { "# {@section.name}" }
   question = tidying.apply(@subject.words)
   text = if @is_hidden { "\{\{{answer}}} is {question}" } else { "{question} :: {answer}" }
-  draw("{@file.name}|{heading}\n{text}")[0]
+
+  // Hidden phrases with the same line would be in the same paragraph.
+  above = "\n".repeat(1 + Int(@section) * Subject.all.size + Int(@subject))
+  draw("{@file.name}|{heading}{above}{text}")[0]
 }
 
 // A question that's asked twice in one place has no one answer there.
