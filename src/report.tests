@@ -143,6 +143,46 @@ test "answers that are swapped while their questions are tidied are both to be r
   ]
 }
 
+test "so are answers that are traded while a heading above both is renamed" {
+  earlier = [
+    "drugs.md|# Drugs\n## Caffeine\nHalf-life? :: 2 hours\n## Nicotine\nHalf-life? :: 5 hours",
+    "naps.md|# Naps\n## Study 1\n- Methods\n  - Sample size? :: 34\n"
+      + "## Study 2\n- Methods\n  - Sample size? :: 86",
+    "waves.md|# Waves\n## Alpha\nRange? :: 8-12 Hz\n## Theta\nRange? :: 4-8 Hz",
+  ]
+  later = [
+    "drugs.md|# Stimulants\n## Caffeine\nHalf-life? :: 5 hours\n## Nicotine\nHalf-life? :: 2 hours",
+    "naps.md|# Napping\n## Study 1\n- Methods\n  - Sample size? :: 86\n"
+      + "## Study 2\n- Methods\n  - Sample size? :: 34",
+    "waves.md|# Rhythms\n## Alpha\nRange? :: 8-12 Hz\n## Theta\nRange? :: 4-8 Hz",
+  ]
+  expect last_report([earlier.join("|"), later.join("|")]) == [
+    "moved #1 drugs.md:5: Half-life?",
+    "  from: drugs.md > Drugs > Caffeine",
+    "  to: drugs.md > Stimulants > Nicotine",
+    "  relearn: 2 hours (the same question had another answer)",
+    "moved #2 drugs.md:3: Half-life?",
+    "  from: drugs.md > Drugs > Nicotine",
+    "  to: drugs.md > Stimulants > Caffeine",
+    "  relearn: 5 hours (the same question had another answer)",
+    "moved #3 naps.md:7: Sample size?",
+    "  from: naps.md > Naps > Study 1 > Methods",
+    "  to: naps.md > Napping > Study 2 > Methods",
+    "  relearn: 34 (the same question had another answer)",
+    "moved #4 naps.md:4: Sample size?",
+    "  from: naps.md > Naps > Study 2 > Methods",
+    "  to: naps.md > Napping > Study 1 > Methods",
+    "  relearn: 86 (the same question had another answer)",
+    "moved #5 waves.md:3: Range?",
+    "  from: waves.md > Waves > Alpha",
+    "  to: waves.md > Rhythms > Alpha",
+    "moved #6 waves.md:5: Range?",
+    "  from: waves.md > Waves > Theta",
+    "  to: waves.md > Rhythms > Theta",
+    "6 cards: 0 new, 0 restored, 6 moved, 0 reworded, 0 retired; 4 to relearn",
+  ]
+}
+
 // What a reader can learn of a card from the reports.
 type Known {
   path: Text,
