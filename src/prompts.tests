@@ -86,3 +86,57 @@ test "a tidied question keeps its id, and is marked just if its answer has chang
   expect now.entries.map(entry => (entry.card, entry.relearn))
     == List.filled_by(cards.size, at => (later[at], cards[at].answer is :unknown))
 }
+
+// One question is asked under several of these, as headings or as list items.
+type Title = caffeine | methods | sample
+type Titles = List<Title> where 1 <= it.size <= 3
+type Asked { titles: Titles, learned: Answer, corrected: Answer }
+type Askeds = List<Asked> where it.size <= 5
+
+// The headings above them all.
+table Top | headings: Str {
+  absent  | ""
+  drugs   | "# Drugs"
+  renamed | "# Stimulants"
+  oral    | "# Drugs\n## Oral"
+  inhaled | "# Drugs\n## Inhaled"
+}
+
+fn Asked.card(self, top: Top, are_items: Bool, answer: Answer) -> Card {
+  var note = copy top.headings
+  for at, title in @titles {
+    marker = if are_items { "{" ".repeat(at)}-" } else { "#".repeat(at + 3) }
+    note.add("\n{marker} {title.name}")
+  }
+
+  draw("a|{note}\n    - Half-life? :: {answer.name}")[0]
+}
+
+// It's a limit that a card can't be told from one that has all of its titles, and more above them.
+fn Asked.stands_out(self, all: [Asked]) -> Bool {
+  all.count(other => other.titles.last_items(@titles.size) == @titles) == 1
+}
+
+test "just the answers that have changed are to be studied, whatever happens to headings above all" (
+  drawn: Askeds,
+  earlier: Top,
+  later: Top,
+  are_items: Bool,
+) {
+  asked = Map.of(drawn, each => (copy each.titles, copy each)).values()
+  was = Deck().updated(asked.map(each => each.card(earlier, are_items, each.learned)))
+  cards = asked.map(each => each.card(later, are_items, each.corrected))
+  now = was.updated(cards)
+  for at, each in asked {
+    if each.corrected != each.learned {
+      if each.stands_out(asked) { expect is_to_study(cards[at], was, now) }
+    } else if asked.count(other => [other.learned, other.corrected].has(each.learned)) == 1 {
+      // Copies that move may trade ids, so this is only sure of a card that has none.
+      expect not is_to_study(cards[at], was, now)
+    }
+  }
+
+  // With the same answers, the new headings alone mark nothing.
+  retitled = was.updated(asked.map(each => each.card(later, are_items, each.learned)))
+  expect retitled.count_to_relearn() == 0 and retitled.entries.size == asked.size
+}
