@@ -30,7 +30,7 @@
     move or a rewording.
 13. A note's name has no part in the context of a card that's under a level-1 heading.
 14. If I swap two cards' answers in place, also changing only their questions' case, spacing or
-    punctuation, both are still marked, within the limits in README.md.
+    punctuation, or only a heading above both, both are still marked, within the limits in README.md.
 
 ## Other rules
 Reading notes:
@@ -93,6 +93,8 @@ Identity:
   to its new place than the card itself was. For a restored card, anywhere counts, and it hasn't
   kept its place even if it comes back to the old one. In the new place itself, a question that
   differs only by tidying counts as the same one.
+- Nearest is the same place; then the same parents in another note, the more so the more of its path's
+  end is the same; then the same note, the more so the more innermost headings and items are the same.
 - A glossary's entries have their hidden phrases numbered apart. A phrase that's swapped with another
   entry's is marked as a changed answer.
 - If two sentences that mirror each other are both swapped, an id may go to the other sentence's card.

@@ -184,6 +184,18 @@ and `|`. A swap may go unmarked if, in the same update, you:
 - both tidy the questions and move them, which renaming their note or a heading above them does
 - tidy two questions in one place that differ only in case, spacing or punctuation, such as `C` and `C#`.
 
+**Traded answers, under a renamed heading.** If two cards with the same question trade answers, each id
+follows its answer. A card that has moved is marked if its question lost another answer nearer to its
+new place than the card was. Within a note, the more innermost headings and items two places share, the
+nearer they are. So both cards are marked even if you rename, add or remove a heading above both. A card
+may go unmarked if, in the same update, you:
+- change the questions' words
+- rename the heading or item that tells the two apart, or one below that
+- rename the heading that the card is directly under
+- rename a heading below which the card's headings and items are all the innermost ones of another card
+  with that question, as those of Drugs > Dose are of Drugs > Oral > Dose
+- rename the note as well as the heading.
+
 **A fix to your notes goes unmarked where it looks just like a move or a restored card.** If one heading has
 `{{A}} inhibits {{B}}` and another has `{{B}} inhibits {{A}}`, swapping both only moves their cards.
 If the two sentences differ very slightly, it may pass for rewording each into the other. And if a

@@ -14,7 +14,7 @@ type Landmark =
   | tidied(Place)
   | ending(Place)
   | parents(List<Text>)
-  | file(Text)
+  | in_note(file: Text, innermost: List<Text>)
   | anywhere
 
 // The most exact goes first.
@@ -23,7 +23,11 @@ fn prompts_of(card: Card) -> List<Prompt> {
   var landmarks: List<Landmark> = [:place(place), :tidied(place)]
   for names in reverse 1..=place.depth() { landmarks.push(:ending(place.ending(names))) }
   if not place.parents.is_empty() { landmarks.push(:parents(place.parents)) }
-  landmarks.extend([Landmark.file(place.file), Landmark.anywhere])
+  for shared in reverse 0..=place.parents.size {
+    landmarks.push(:in_note(place.file, place.parents.last_items(shared)))
+  }
+
+  landmarks.push(:anywhere)
   landmarks.map(near => {
     Prompt { question: if near is :tidied(_) { card.bare_question() } else { card.question }, near }
   })
