@@ -35,21 +35,27 @@ fn prompts_of(card: Card) -> List<Prompt> {
 
 // Finds the prompts that have lost an answer.
 pub fn outdated(known: [Entry], found: [Card]) -> Set<Prompt> {
+  // A card has many prompts, and few cards change. So only look for the answers that have left.
+  present = Set.of(found.map(sighting))
+  departed = known.filter_map(entry => {
+    if entry.retired or present.has(sighting(entry.card)) { none } else { entry.card }
+  })
+
+  sought = Set.of(departed.map(card => copy card.answer))
   var current = Set<(Prompt, Text)>(), lost = Set<Prompt>()
   for card in found {
+    if not sought.has(card.answer) { continue }
     current.extend(prompts_of(card).map(prompt => (prompt, copy card.answer)))
   }
 
-  for entry in known {
-    if entry.retired { continue }
-    answer = entry.card.answer
-    lost.extend(
-      prompts_of(entry.card).filter(prompt => not current.has((copy prompt, copy answer)))
-    )
+  for card in departed {
+    lost.extend(prompts_of(card).filter(prompt => not current.has((copy prompt, copy card.answer))))
   }
 
   lost
 }
+
+fn sighting(card: Card) -> (Text, Text, Place) { (card.question, card.answer, card.place) }
 
 // Says whether another answer was lost nearer to the card than where the card itself used to be.
 pub fn replaces_an_answer(was: Entry, card: Card, lost: Set<Prompt>) -> Bool {
