@@ -116,3 +116,23 @@ test "just the cards that were marked are drawn, each once and with its parents"
   written = writer.write("cells.md", "cells", pieces, style)
   expect draw(written.text) == Drawn { cards: written.cards, warnings: written.warnings }
 }
+
+fn Drawn.sides(self) -> List<Text> {
+  @cards.map(card => "{card.line} {card.question} = {card.answer}")
+}
+
+test "a wrapped quotation in a list item is read whole, and code in one makes no cards" {
+  note = """
+    - > Dose? :: 5 mg,
+      > never with alcohol
+    - > Spindles last about
+      > \{\{one second}} in adults.
+    - > ```haskell
+      > map :: a -> b
+      > ```
+    """
+  expect draw(note).sides() == [
+    "1 > Dose? = 5 mg, never with alcohol",
+    "3 > Spindles last about [...] in adults. = one second",
+  ]
+}
