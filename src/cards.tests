@@ -1,4 +1,4 @@
-import ./writer { Piece, Style }
+import ./writer { Content, Decoy, Piece, Style }
 
 fn draw(note: Str, file: Str = "cells.md") -> Drawn {
   var drawn = Drawn {}
@@ -135,4 +135,43 @@ test "a wrapped quotation in a list item is read whole, and code in one makes no
     "1 > Dose? = 5 mg, never with alcohol",
     "3 > Spindles last about [...] in adults. = one second",
   ]
+}
+
+// What a block may be inside, with what begins its first line and each later one.
+table Container | opener: Str | margin: Str {
+  bullet        | "- "        | "  "
+  numbered      | "1. "       | "   "
+  ticked        | "* [x] "    | "  "
+  quote         | "> "        | "> "
+}
+
+type Nesting = List<Container> where it.size <= 4
+
+fn nested(nesting: [Container], text: Str) -> Text {
+  opener = nesting.map(container => container.opener).join("")
+  margin = nesting.map(container => container.margin).join("")
+  opener + text.replace("\n", "\n{margin}")
+}
+
+test "wrapping changes no card, whatever items and quotations it's in" (
+  nesting: Nesting,
+  content: Content,
+) {
+  // A hidden phrase on the line below some colons would be the next entry of a glossary.
+  if content is :both { return }
+  whole = draw(nested(nesting, content.text))
+  expect whole.cards.is_empty() == (content is :prose | :not_marks)
+  words = content.text.words().list()
+  for at in 1..words.size {
+    expect draw(nested(nesting, "{words[..at].join(" ")}\n{words[at..].join(" ")}")) == whole
+  }
+}
+
+test "code and comments make no cards and hide none, whatever they're in" (
+  nesting: Nesting,
+  decoy: Decoy,
+) {
+  drawn = draw("{nested(nesting, decoy.text)}\n\np :: 1")
+  expect drawn.cards.map(card => (card.question, card.context)) == [("p", "cells")]
+  expect drawn.warnings.is_empty()
 }
