@@ -49,7 +49,8 @@ Reading notes:
   unless it's 1 and has text after it.
 - Math has balanced braces, and ends within its paragraph or item. Other dollar signs are plain text.
 - If a note begins with `---` and no blank line, all down to the next `---` is front matter.
-- Only an item's first marker is dropped, so `- - a :: b` asks "- a".
+- Only an item's first marker is dropped, so `- - a :: b` asks "- a", and `- > a :: b` asks "> a".
+  The quote markers of its wrapped lines are dropped, and code or a comment may begin after any marker.
 - Indented text is never code, since outlines are indented too.
 - Each row of a table is read alone, as it's written. So its bars and its other cells are part of the
   wording, padding a cell that had none is a change, and `| a :: b | c :: d |` makes one card.

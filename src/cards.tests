@@ -147,23 +147,28 @@ table Container | opener: Str | margin: Str {
 
 type Nesting = List<Container> where it.size <= 4
 
-fn nested(nesting: [Container], text: Str) -> Text {
+// Later lines may begin below a checkbox, or past it.
+fn nested(nesting: [Container], text: Str, is_past_checkbox: Bool) -> Text {
   opener = nesting.map(container => container.opener).join("")
-  margin = nesting.map(container => container.margin).join("")
+  margin = nesting
+    .map(each => each.margin.pad_end(if is_past_checkbox { each.opener.size } else { 0 }))
+    .join("")
   opener + text.replace("\n", "\n{margin}")
 }
 
 test "wrapping changes no card, whatever items and quotations it's in" (
   nesting: Nesting,
   content: Content,
+  is_past_checkbox: Bool,
 ) {
   // A hidden phrase on the line below some colons would be the next entry of a glossary.
   if content is :both { return }
-  whole = draw(nested(nesting, content.text))
+  whole = draw(nested(nesting, content.text, is_past_checkbox))
   expect whole.cards.is_empty() == (content is :prose | :not_marks)
   words = content.text.words().list()
   for at in 1..words.size {
-    expect draw(nested(nesting, "{words[..at].join(" ")}\n{words[at..].join(" ")}")) == whole
+    wrapped = "{words[..at].join(" ")}\n{words[at..].join(" ")}"
+    expect draw(nested(nesting, wrapped, is_past_checkbox)) == whole
   }
 }
 
@@ -171,7 +176,8 @@ test "code and comments make no cards and hide none, whatever they're in" (
   nesting: Nesting,
   decoy: Decoy,
 ) {
-  drawn = draw("{nested(nesting, decoy.text)}\n\np :: 1")
+  // Code is indented from its opening fence.
+  drawn = draw("{nested(nesting, decoy.text, is_past_checkbox: true)}\n\np :: 1")
   expect drawn.cards.map(card => (card.question, card.context)) == [("p", "cells")]
   expect drawn.warnings.is_empty()
 }

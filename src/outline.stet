@@ -19,8 +19,8 @@ type Verbatim { line: Int, column: Int, quote_depth: Int, kind: VerbatimKind }
 type VerbatimKind = code(fence: Text) | comment
 
 // What the last block is, if the next line may continue it. An item's wrapped lines are indented
-// to line up with its checkbox or with its words.
-type OpenBlock = paragraph | item(wrap_indents: List<Int>)
+// to line up with its checkbox or with its words, and may repeat the quote markers before those.
+type OpenBlock = paragraph | item(wrap_indents: List<Int>, quote_depth: Int)
 
 type Reader {
   blocks: List<Block> = [],
@@ -87,7 +87,7 @@ fn Reader.add(edit self, line: Line, below: [Line]) {
   if @is_in_math(line) and @open is not none { return @add_prose(line) }
   @last_math_line = line_closing_math(line, below) else 0
 
-  if line.quote_depth > @quote_depth { @open = none }
+  if @begins_quotation(line) { @open = none }
   @quote_depth = line.quote_depth
 
   if @open == :paragraph and underline_level(line.text) is some(level) {
@@ -99,7 +99,7 @@ fn Reader.add(edit self, line: Line, below: [Line]) {
     @add_heading(line.number, level, title)
   } else if item_text(line.text, may_be_wrapped: @lines_up(line)) is some(text) {
     @add_item(line, text)
-  } else if line.opens_verbatim(line.text) is some(verbatim) {
+  } else if line.opens_verbatim() is some(verbatim) {
     @verbatim = verbatim
     @open = none
   } else {
@@ -109,11 +109,21 @@ fn Reader.add(edit self, line: Line, below: [Line]) {
 
 fn Reader.is_in_math(self, line: Line) -> Bool { line.number <= @last_math_line }
 
+fn Reader.begins_quotation(self, line: Line) -> Bool {
+  if @open is some(:item(_, quote_depth)) and @is_in_items(line) {
+    return line.quote_depth > quote_depth
+  }
+
+  line.quote_depth > @quote_depth
+}
+
+fn Reader.is_in_items(self, line: Line) -> Bool { @items.all(item => item.depth < line.indent) }
+
 fn Reader.lines_up(self, line: Line) -> Bool {
   match @open {
     // A line that's back at the margin of a list has left the paragraph in that list's item.
-    some(:paragraph) => @items.all(item => item.depth < line.indent)
-    some(:item(wrap_indents)) => wrap_indents.has(line.indent)
+    some(:paragraph) => @is_in_items(line)
+    some(:item(wrap_indents, _)) => wrap_indents.has(line.indent)
     none => false
   }
 }
@@ -127,19 +137,36 @@ fn Reader.add_heading(edit self, line: Int, level: Int, title: Str) {
 }
 
 fn Reader.add_item(edit self, line: Line, content: Str) {
-  text = without_checkbox(content)
+  (inner, checkboxes) = line.past_markers()
   close_from(edit @items, line.indent)
-  @verbatim = line.opens_verbatim(text)
-  block = @add_block(line.number, if @verbatim is none { text } else { "" })
+  @verbatim = inner.opens_verbatim()
+  block = @add_block(line.number, if @verbatim is none { without_checkbox(content) } else { "" })
   @items.push(Ancestor { depth: line.indent, block })
-  @open = if @verbatim is none {
-    :item([line.column_of(content), line.column_of(text)])
-  } else {
-    none
-  }
+  quote_depth = if may_wrap(inner) { inner.quote_depth } else { line.quote_depth }
+  wrap_indents: List<Int> = [inner.indent - checkboxes, inner.indent]
+  @open = if @verbatim is none { :item(wrap_indents, quote_depth) } else { none }
 }
 
-fn Line.column_of(self, ending: Str) -> Int { @indent + @text.size - ending.size }
+// An item may begin with a quotation or with another item. This returns what's inside them all,
+// indented to where it begins, and how much of that indentation is checkboxes.
+fn Line.past_markers(self) -> (Line, Int) {
+  var inner = self, checkboxes = 0
+  while item_text(inner.text, may_be_wrapped: false) is some(content) {
+    text = without_checkbox(content)
+    rest = split_margin(@number, text)
+    checkboxes += content.size - text.size
+    inner.indent += inner.text.size - text.size + rest.indent
+    inner.quote_depth += rest.quote_depth
+    inner.text = rest.text
+  }
+
+  (inner, checkboxes)
+}
+
+fn may_wrap(line: Line) -> Bool {
+  not (line.text.is_empty() or is_divider(line.text) or is_callout_title(line))
+    and heading(line.text) is none
+}
 
 fn Reader.add_prose(edit self, line: Line) {
   stands_alone = not @is_in_math(line) and (is_table_row(line.text) or is_callout_title(line))
@@ -232,9 +259,9 @@ fn line_closing_math(opener: Line, below: [Line]) -> Int? {
 
 fn is_item(line: Line) -> Bool { item_text(line.text, may_be_wrapped: false) is not none }
 
-fn Line.opens_verbatim(self, ending: Str) -> Verbatim? {
-  kind = try verbatim_opened_by(ending)
-  Verbatim { line: @number, column: @column_of(ending), quote_depth: @quote_depth, kind }
+fn Line.opens_verbatim(self) -> Verbatim? {
+  kind = try verbatim_opened_by(@text)
+  Verbatim { line: @number, column: @indent, quote_depth: @quote_depth, kind }
 }
 
 fn verbatim_opened_by(text: Str) -> VerbatimKind? {

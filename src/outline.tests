@@ -76,6 +76,26 @@ test "a callout's title isn't part of the card below it" {
   expect sketch("> [!note] Title\n> a") == ["1 [!note] Title", "2 a"]
 }
 
+test "a quotation that begins an item goes on only within that item" {
+  expect sketch("- > a\n  > b\n  c\n  > d\n- > e") == ["1 > a\nb\nc\nd", "5 > e"]
+  expect sketch("- > a\n> b") == ["1 > a", "2 b"]
+  expect sketch("- > a\n  > > b") == ["1 > a", "2 > a/b"]
+  expect sketch("- > a\n  >\n  > b") == ["1 > a", "3 > a/b"]
+  expect sketch("- a\n  > b") == ["1 a", "2 a/b"]
+}
+
+test "and only if it begins with prose" {
+  start = each(">", "> [!note] Title", "> # Title", "> ***")
+  expect sketch("- {start}\n  > a") == ["1 {start}", "2 {start}/a"]
+  expect sketch("- > 1. a\n  > 2. b") == ["1 > 1. a", "2 > 1. a/b"]
+}
+
+test "code in such a quotation ends with it" {
+  expect sketch("- > ```\n  > no\n- a") == ["1 ", "3 a"]
+  expect sketch("- > ```\n  > no\n  > ```\n  > a") == ["1 ", "4 /a"]
+  expect sketch("- [ ] ```\n      no\n      ```\n- a") == ["1 ", "4 a"]
+}
+
 test "code, comments and front matter are left out" {
   expect sketch("---\ntitle: x\n---\na") == ["4 a"]
   expect sketch("---\n\na\n\n---\nb") == ["3 a", "6 b"]
