@@ -181,3 +181,8 @@ test "code and comments make no cards and hide none, whatever they're in" (
   expect drawn.cards.map(card => (card.question, card.context)) == [("p", "cells")]
   expect drawn.warnings.is_empty()
 }
+
+test "a formula keeps a > that begins one of its lines" {
+  note = "Hamilton's rule? ::\n$$\nrB\n> C\n$$\n\n> Bound? ::\n> $$\n> x\n> > y\n> $$"
+  expect draw(note).sides() == ["1 Hamilton's rule? = $$ rB > C $$", "7 Bound? = $$ x > y $$"]
+}
