@@ -186,3 +186,34 @@ test "a formula keeps a > that begins one of its lines" {
   note = "Hamilton's rule? ::\n$$\nrB\n> C\n$$\n\n> Bound? ::\n> $$\n> x\n> > y\n> $$"
   expect draw(note).sides() == ["1 Hamilton's rule? = $$ rB > C $$", "7 Bound? = $$ x > y $$"]
 }
+
+// Lines of a formula, most of which would be Markdown anywhere else.
+table Step | text: Str {
+  plain    | "rB"
+  greater  | "> C"
+  sign     | ">"
+  at_least | ">= C"
+  far_more | ">> C"
+  negative | "> - C"
+  counted  | "> # C"
+  minus    | "- C"
+  numbered | "1. C"
+  absolute | "|C|"
+  given    | "A | B"
+  ruled    | "--- | ---"
+  bar      | "---"
+}
+
+test "a formula is kept whole, whatever its lines begin with and whatever it's in" (
+  nesting: Nesting,
+  steps: List<Step>,
+  opens_own_line: Bool,
+  closes_own_line: Bool,
+) {
+  formula = ["$$"] + steps.map(step => step.text)
+  before = if opens_own_line { "\n" } else { " " }
+  after = if closes_own_line { "\n" } else { " " }
+  text = "Rule? ::{before}{formula.join("\n")}{after}$$"
+  expect draw(nested(nesting, text, is_past_checkbox: false)).cards.map(card => card.answer)
+    == ["{formula.join(" ")} $$"]
+}
