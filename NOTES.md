@@ -48,6 +48,8 @@ Reading notes:
 - A number such as "1953." starts no list where it lines up with the paragraph or item above it,
   unless it's 1 and has text after it.
 - Math has balanced braces, and ends within its paragraph or item. Other dollar signs are plain text.
+- Between two `$$`, a line loses only the markers of the quotations that the first `$$` is in. Between
+  single dollar signs, a line that begins with `>` or a list marker is still Markdown, and ends the math.
 - If a note begins with `---` and no blank line, all down to the next `---` is front matter.
 - Only an item's first marker is dropped, so `- - a :: b` asks "- a", and `- > a :: b` asks "> a".
   The quote markers of its wrapped lines are dropped, and code or a comment may begin after any marker.

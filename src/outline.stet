@@ -29,11 +29,14 @@ type Reader {
   open: OpenBlock? = none,
   verbatim: Verbatim? = none,
   quote_depth: Int = 0,
-  last_math_line: Int = 0,  // between two $$, a line that begins with "+ " isn't a list item
+  math: Span = Span {},  // between two $$, "+ " begins no list item, and ">" no quotation
 }
 
+// Some lines that are read as they're written, less the markers of the quotations that they're in.
+type Span { last_line: Int = 0, quote_depth: Int = 0 }
+
 // A line without its indentation and its quote markers.
-type Line { number: Int, indent: Int, quote_depth: Int, text: Str }
+type Line { number: Int, indent: Int, quote_depth: Int, text: Str, written: Str }
 
 const tab_width = 4
 const max_heading_level = 6
@@ -58,13 +61,13 @@ fn front_matter_size(lines: [Str]) -> Size {
   end + 2
 }
 
-fn split_margin(number: Int, line: Str) -> Line {
+fn split_margin(number: Int, line: Str, max_depth: Int? = none) -> Line {
   var indent = 0, quote_depth = 0, at = 0
   while at < line.size {
     match line[at] {
       ' ' => indent += 1
       '\t' => indent += tab_width - indent % tab_width
-      '>' => {
+      '>' if max_depth != quote_depth => {
         quote_depth += 1
         if line.get(at + 1) == ' ' { at += 1 }
       }
@@ -74,8 +77,11 @@ fn split_margin(number: Int, line: Str) -> Line {
     at += 1
   }
 
-  Line { number, indent, quote_depth, text: line[at..] }
+  Line { number, indent, quote_depth, text: line[at..], written: line }
 }
+
+// Drops only so many quote markers, and leaves any others in the text.
+fn Line.within(self, quote_depth: Int) -> Line { split_margin(@number, @written, quote_depth) }
 
 fn Reader.add(edit self, line: Line, below: [Line]) {
   if @verbatim is some(verbatim) {
@@ -84,8 +90,8 @@ fn Reader.add(edit self, line: Line, below: [Line]) {
     return @add(Line { ..line, text: line.text[end..].trim_start() }, below)
   }
 
-  if @is_in_math(line) and @open is not none { return @add_prose(line) }
-  @last_math_line = line_closing_math(line, below) else 0
+  if @is_in_math(line) and @open is not none { return @add_prose(line.within(@math.quote_depth)) }
+  @math = math_opened_by(line, below) else Span {}
 
   if @begins_quotation(line) { @open = none }
   @quote_depth = line.quote_depth
@@ -107,7 +113,7 @@ fn Reader.add(edit self, line: Line, below: [Line]) {
   }
 }
 
-fn Reader.is_in_math(self, line: Line) -> Bool { line.number <= @last_math_line }
+fn Reader.is_in_math(self, line: Line) -> Bool { line.number <= @math.last_line }
 
 fn Reader.begins_quotation(self, line: Line) -> Bool {
   if @open is some(:item(_, quote_depth)) and @is_in_items(line) {
@@ -242,16 +248,20 @@ fn is_table_row(text: Str) -> Bool { text.starts_with("|") and text.ends_with("|
 fn is_callout_title(line: Line) -> Bool { line.quote_depth > 0 and line.text.starts_with("[!") }
 
 // A $$ only opens math if another closes it within the same paragraph or list item.
-fn line_closing_math(opener: Line, below: [Line]) -> Int? {
+fn math_opened_by(opener: Line, below: [Line]) -> Span? {
   if not tokens.has_unpaired_dollars(opener.text) { return none }
   margin = if is_item(opener) { opener.indent + 1 } else { opener.indent }
-  for line in below {
+  quote_depth = opener.past_markers().0.quote_depth
+  for each in below {
+    line = each.within(quote_depth)
     ends_block = line.text.is_empty()
       or heading(line.text) is not none
       or verbatim_opened_by(line.text) is not none
       or (is_item(line) and line.indent < margin)
     if ends_block { return none }
-    if tokens.has_unpaired_dollars(line.text) { return line.number }
+    if tokens.has_unpaired_dollars(line.text) {
+      return Span { last_line: line.number, quote_depth }
+    }
   }
 
   none

@@ -63,6 +63,8 @@ test "a $$ that opens no math takes in nothing below it" {
   expect sketch("- a $$\n- b $$\n- c") == ["1 a $$", "2 b $$", "3 c"]
   expect sketch("a $$\n# H\nb $$") == ["1 a $$", "2 H", "3 H/b $$"]
   expect sketch("a $$\n```\n$$\n```\nb") == ["1 a $$", "5 b"]
+  expect sketch("a $$\n> b") == ["1 a $$", "2 b"]
+  expect sketch("> a $$\n>\n> b $$") == ["1 a $$", "3 b $$"]
   expect sketch("- a `$$`\n  - b `$$`") == ["1 a `$$`", "2 a `$$`/b `$$`"]
 }
 
