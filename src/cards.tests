@@ -217,3 +217,27 @@ test "a formula is kept whole, whatever its lines begin with and whatever it's i
   expect draw(nested(nesting, text, is_past_checkbox: false)).cards.map(card => card.answer)
     == ["{formula.join(" ")} $$"]
 }
+
+test "each row of a table is read alone, with or without its outer bars" {
+  note = """
+    Band | Range
+    --- | ---
+    Alpha | \{\{8-12 Hz}}
+    Theta | \{\{4-8 Hz}}
+
+    | Stage | Wave
+    | :-- | --:
+    | N2 | \{\{spindle}}
+    | N3 | \{\{delta}}
+
+    Bayes gives P(A | B) from
+    the prior and \{\{P(B | A)}}.
+    """
+  expect draw(note).sides() == [
+    "3 Alpha | [...] = 8-12 Hz",
+    "4 Theta | [...] = 4-8 Hz",
+    "8 | N2 | [...] = spindle",
+    "9 | N3 | [...] = delta",
+    "11 Bayes gives P(A | B) from the prior and [...]. = P(B | A)",
+  ]
+}
