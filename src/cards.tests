@@ -241,3 +241,52 @@ test "each row of a table is read alone, with or without its outer bars" {
     "11 Bayes gives P(A | B) from the prior and [...]. = P(B | A)",
   ]
 }
+
+// What a row's first cell holds. Without a bar before them, most look like other Markdown.
+table Cell | text: Str {
+  word     | "Alpha"
+  dash     | "-"
+  plus     | "+"
+  hash     | "#"
+  ordinal  | "1."
+  bound    | "> 60"
+  price    | "$$"
+}
+
+table Rule | text: Str {
+  dashes   | "--- | ---"
+  short    | "- | -"
+  tight    | "-|-"
+  aligned  | ":-: | --:"
+}
+
+type Bars { has_left: Bool, has_right: Bool }
+
+fn Bars.around(self, cells: Str) -> Text {
+  "{if @has_left { "| " } else { "" }}{cells}{if @has_right { " |" } else { "" }}"
+}
+
+test "a row's card has that row and nothing else, however its table is written" (
+  nesting: Nesting,
+  is_below_prose: Bool,
+  header: (Bars, Bool),
+  rule: (Bars, Rule),
+  rows: List<(Bars, Cell)>,
+) {
+  var lines = List<Text>(), expected = List<Text>()
+  if is_below_prose { lines.push("Above :: it") }
+  lines.push(header.0.around(if header.1 { "# of trials | Range" } else { "Band | Range" }))
+  lines.push(rule.0.around(rule.1.text))
+  for at, (bars, cell) in rows {
+    lines.push(bars.around("{cell.text} | \{\{x{at}}}"))
+    expected.push("{lines.size} {bars.around("{cell.text} | [...]")} = x{at}")
+  }
+
+  lines.push("Below\nit :: too")
+  expected.push("{lines.size} Below it = too")
+
+  var drawn = draw(nested(nesting, lines.join("\n"), is_past_checkbox: false))
+  expect drawn.cards.all(card => card.context.starts_with("cells"))  // No row is a heading.
+  if is_below_prose { expect drawn.cards.remove(0).answer == "it" }
+  expect drawn.sides() == expected
+}
