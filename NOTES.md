@@ -10,6 +10,9 @@
   two rules at the top of a note, against rule 5, so rule 5 is kept.
 - Should the answer `read_csv` mask the name of read_csv.md? That name is "read csv", which doesn't
   contain the answer, so it's shown, as such a heading is.
+- Is a heading or a list item that has a bar, just below a table, one of its rows? The ticket's words say
+  so, but `- See [[note|this]]` is hardly meant as one. So it ends the table, as in Markdown, unless its
+  marker is a whole cell, as in `- | none`. A row such as `# of trials | 20` needs its first bar.
 
 ## Rules that must always hold
 1. A card that I haven't changed, and whose wording no other card shares, keeps its identity wherever
@@ -54,6 +57,8 @@ Reading notes:
 - Only an item's first marker is dropped, so `- - a :: b` asks "- a", and `- > a :: b` asks "> a".
   The quote markers of its wrapped lines are dropped, and code or a comment may begin after any marker.
 - Indented text is never code, since outlines are indented too.
+- A line that begins and ends with a bar is a row even without a row of dashes. A row keeps a `>` that
+  isn't the marker of a quotation that its table is in. Code or a comment that runs on ends a table.
 - Each row of a table is read alone, as it's written. So its bars and its other cells are part of the
   wording, padding a cell that had none is a change, and `| a :: b | c :: d |` makes one card.
 - An answer that wraps just before a hidden phrase is read as two entries of a glossary. So

@@ -19,6 +19,9 @@ glossary, so a line with a hidden phrase is also read apart from a line with col
 space on both sides. Nothing in `` `code` ``, fenced code, `$math$`, `<!-- comments -->` or front
 matter is a mark, and nor is `\::` or `\{{`.
 
+Each row of a table is read alone. A table is a line with a bar, a row of dashes and bars just below it,
+and the lines with a bar that follow, with or without their outer bars. A heading or a list item ends it.
+
 The headings and list items above a card become its context, less any words that show its answer
 or its answer's core, as "Hippocampus" does for `The hippocampus [@okeefe1971].`
 

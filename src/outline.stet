@@ -29,7 +29,8 @@ type Reader {
   open: OpenBlock? = none,
   verbatim: Verbatim? = none,
   quote_depth: Int = 0,
-  math: Span = Span {},  // between two $$, "+ " begins no list item, and ">" no quotation
+  math: Span = Span {},            // between two $$, "+ " begins no list item, and ">" no quotation
+  table_quote_depth: Int? = none,  // if the last line was in a table
 }
 
 // Some lines that are read as they're written, less the markers of the quotations that they're in.
@@ -42,6 +43,7 @@ const tab_width = 4
 const max_heading_level = 6
 const max_fence_indent = 3
 const digits = ascii_set("0123456789")
+const table_rule_bytes = ascii_set("-|: \t")
 
 pub fn parse(note: Str) -> Outline {
   text = note.replace("\r\n", "\n").replace("\r", "\n")
@@ -91,6 +93,13 @@ fn Reader.add(edit self, line: Line, below: [Line]) {
   }
 
   if @is_in_math(line) and @open is not none { return @add_prose(line.within(@math.quote_depth)) }
+  if @table_quote_depth is some(depth) and @continues_table(line, depth) {
+    return @add_prose(line.within(depth))
+  }
+
+  @table_quote_depth = table_headed_by(line, below)
+  if @table_quote_depth is not none { return @add_table_header(line) }
+
   @math = math_opened_by(line, below) else Span {}
 
   if @begins_quotation(line) { @open = none }
@@ -114,6 +123,21 @@ fn Reader.add(edit self, line: Line, below: [Line]) {
 }
 
 fn Reader.is_in_math(self, line: Line) -> Bool { line.number <= @math.last_line }
+
+// A heading or a list item ends a table, unless its marker is a whole cell, as in "- | none".
+fn Reader.continues_table(self, line: Line, quote_depth: Int) -> Bool {
+  row = line.within(quote_depth)
+  if row.quote_depth < quote_depth or not may_be_row(row) { return false }
+  words = heading(row.text)?.1 else item_text(row.text, may_be_wrapped: false) else return true
+  words.starts_with("|") and @is_in_items(row)
+}
+
+// A table may begin on an item's first line.
+fn Reader.add_table_header(edit self, line: Line) {
+  content = item_text(line.text, may_be_wrapped: false) else return @add_prose(line)
+  @add_item(line, content)
+  @open = none
+}
 
 fn Reader.begins_quotation(self, line: Line) -> Bool {
   if @open is some(:item(_, quote_depth)) and @is_in_items(line) {
@@ -175,7 +199,8 @@ fn may_wrap(line: Line) -> Bool {
 }
 
 fn Reader.add_prose(edit self, line: Line) {
-  stands_alone = not @is_in_math(line) and (is_table_row(line.text) or is_callout_title(line))
+  stands_alone = @table_quote_depth is not none
+    or (not @is_in_math(line) and (has_outer_bars(line.text) or is_callout_title(line)))
   if @open is not none and not stands_alone {
     @blocks[@blocks.size - 1].text.add("\n{line.text}")
     return
@@ -242,7 +267,25 @@ fn after_marker(text: Str, marker_size: Int) -> Str? {
   text[marker_size..].trim_start()
 }
 
-fn is_table_row(text: Str) -> Bool { text.starts_with("|") and text.ends_with("|") }
+// Such a line is taken for a table's row even if there's no row of dashes.
+fn has_outer_bars(text: Str) -> Bool { text.starts_with("|") and text.ends_with("|") }
+
+// If a row of dashes and bars makes this line a table's header, returns the table's quote depth.
+fn table_headed_by(line: Line, below: [Line]) -> Int? {
+  rule = try below.first()
+  is_rule = rule.text.skip(0, table_rule_bytes) == rule.text.size
+    and rule.text.has('-')
+    and rule.text.has('|')
+  if not is_rule { return none }
+  (header, _) = line.past_markers()
+  if may_be_row(header) and header.quote_depth >= rule.quote_depth {
+    rule.quote_depth
+  } else {
+    none
+  }
+}
+
+fn may_be_row(line: Line) -> Bool { line.text.has('|') and line.opens_verbatim() is none }
 
 // The first line of a quote such as "> [!note] Title".
 fn is_callout_title(line: Line) -> Bool { line.quote_depth > 0 and line.text.starts_with("[!") }

@@ -74,6 +74,32 @@ test "quotes, rules and table rows end a paragraph" {
   expect sketch("a\n| b |\n| c |\nd") == ["1 a", "2 | b |", "3 | c |", "4 d"]
 }
 
+const top = "a | b\n--- | ---"
+
+test "a table ends at a line with no bar, or at one that begins another block" {
+  expect sketch("{top}\nc\nd | e")[2..] == ["3 c\nd | e"]
+  expect sketch("{top}\n\nc | d\ne | f")[2..] == ["4 c | d\ne | f"]
+  expect sketch("{top}\nc | d\n---\ne")[2..] == ["3 c | d", "5 e"]
+  expect sketch("{top}\n# c | d\ne")[2..] == ["3 c | d", "4 c | d/e"]
+  expect sketch("{top}\n- c | d\n  e | f")[2..] == ["3 c | d\ne | f"]
+  expect sketch("{top}\n<!-- c | d\ne | f -->\ng")[2..] == ["5 g"]
+  expect sketch("> a | b\n> -|-\nc | d\ne | f")[2..] == ["3 c | d\ne | f"]
+}
+
+test "a table may begin an item, and ends with it" {
+  expect sketch("- a | b\n  -|-\n  c | d\n- | e |")
+    == ["1 a | b", "2 a | b/-|-", "3 a | b/c | d", "4 | e |"]
+}
+
+test "other lines with bars make no table" {
+  expect sketch("a | b\nc | d") == ["1 a | b\nc | d"]
+  expect sketch("a\n-|-\nc | d") == ["1 a\n-|-\nc | d"]
+  expect sketch("a | b\n: | :\nc | d") == ["1 a | b\n: | :\nc | d"]
+  expect sketch("a | b\n---\nc | d") == ["1 a | b", "3 a | b/c | d"]
+  expect sketch("a | b\n> -|-\n> c | d") == ["1 a | b", "2 -|-\nc | d"]
+  expect sketch("<!-- {top}\nc | d -->\ne") == ["4 e"]
+}
+
 test "a callout's title isn't part of the card below it" {
   expect sketch("> [!note] Title\n> a") == ["1 [!note] Title", "2 a"]
 }
