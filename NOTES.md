@@ -4,12 +4,6 @@
 - Does "exact matches go first" put every exact match before a tidied question? I took it to mean the
   ones that go before an unchanged question, and then that question itself. So a question that's tidied
   in its place keeps its id even if its new wording is a retired card's, or that of a copy elsewhere.
-- Should front matter be allowed to begin with a blank line? It can't today. So if you delete a first
-  `title:` line and leave a blank line that was below it, the rest is read as part of the note, and
-  may become a heading that moves its cards, against rule 12. Allowing it would lose the cards between
-  two rules at the top of a note, against rule 5, so rule 5 is kept.
-- Should the answer `read_csv` mask the name of read_csv.md? That name is "read csv", which doesn't
-  contain the answer, so it's shown, as such a heading is.
 - Is a heading or a list item that has a bar, just below a table, one of its rows? The ticket's words say
   so, but `- See [[note|this]]` is hardly meant as one. So it ends the table, as in Markdown, unless its
   marker is a whole cell, as in `- | none`. A row such as `# of trials | 20` needs its first bar.
@@ -30,7 +24,8 @@
 10. An id that I've given up is never active again.
 11. Corrections never add, lose or alter a card that I study. Only ids and marks change.
 12. Adding, changing or removing a note's title changes no card's id or mark, and isn't reported as a
-    move or a rewording.
+    move or a rewording. The one exception is leaving a blank line at the start of the front matter,
+    which then isn't front matter.
 13. A note's name has no part in the context of a card that's under a level-1 heading.
 14. If I swap two cards' answers in place, also changing only their questions' case, spacing or
     punctuation, or only a heading above both, both are still marked, within the limits in README.md.
@@ -71,6 +66,10 @@ Context:
   a link, a tag or a highlight doesn't hide the answer, and a link's address can give it away. Math is
   displayed as its letters and symbols without their layout, so `$\alpha_1$` masks "α1", but
   `$\frac{1}{2}$` doesn't mask "½".
+- In masking, an underscore is ignored, and one between two words is also read as a space, in the answer
+  and the context alike. So `read_csv` masks both "readcsv" and "read csv". It's between two words if
+  there's a letter or digit somewhere on each side of it, with no space between.
+- That space counts in finding a core too, so `the_hippocampus` masks "Hippocampus", as `a_max` does "max".
 - In finding a core, a full stop may follow any citation, hashtag or remark, and `#1` is a hashtag.
   Emphasis, backticks, double quotes and square brackets other than a citation's don't get in the way.
 - A parent that's a question or a definition lends only its left side.
