@@ -23,7 +23,8 @@ Each row of a table is read alone. A table is a line with a bar, a row of dashes
 and the lines with a bar that follow, with or without their outer bars. A heading or a list item ends it.
 
 The headings and list items above a card become its context, less any words that show its answer
-or its answer's core, as "Hippocampus" does for `The hippocampus [@okeefe1971].`
+or its answer's core, as "Hippocampus" does for `The hippocampus [@okeefe1971].` An underscore between
+two words also counts as a space, so `read_csv` masks "read csv", and "Krebs cycle" masks "Krebs_cycle".
 
 ## Using it
 
@@ -208,12 +209,11 @@ swap brings back the wording of retired cards, they're restored as they were.
 or "an", and without any run of `[@citations]`, `#hashtags` and `(remarks)` at its end, each after a
 space, with or without a final full stop. If nothing is left, as of `A (adenine)`, only the whole
 answer is masked. Other near matches may still show: "Hippocampus" for "dorsal hippocampus" or
-"hippocampi", "Krebs_cycle" for "Krebs cycle", and "read csv", the name of read_csv.md, for "read_csv".
-A short core masks every word that has it, so "a cell" masks "Excellent".
+"hippocampi". A short core masks every word that has it, so "a cell" masks "Excellent".
 
 **Front matter can't begin with a blank line.** If deleting a title would leave one just below the
 first `---`, delete that too. Otherwise the rest is read as part of the note, and may become a heading
-that moves the cards below it.
+that moves the cards below it. This is the one way in which changing a title can move a card.
 
 **Dollar signs.** Two of them may make math of what's between, as in `US$? :: 500$`, so write `\$` for
 a dollar sign. Math between single dollar signs gets a warning if it holds colons that would
@@ -278,8 +278,8 @@ report and the CSV tables. The runtime keeps the program from changing your othe
 Each card's context, with its note's name, is checked at every update not to contain the answer or the
 answer's core. It's proved that no card is drawn without passing that check. These are only tested:
 - Finding the core.
-- That the check sees through links, tags, highlights, math, case, accents, quotes and hyphens. It
-  knows common Markdown and simple TeX, and not every editor's own syntax.
+- That the check sees through links, tags, highlights, math, case, accents, quotes, hyphens and
+  underscores. It knows common Markdown and simple TeX, and not every editor's own syntax.
 - That the rest of the context is kept.
 - Finding a note's name, and leaving it out under a level-1 heading.
 - That a title changes no card's id, mark, place or wording.

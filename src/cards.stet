@@ -46,7 +46,8 @@ const unclosed_message = "this code or comment is never closed, so nothing below
 pub spec fn keeps_its_secret(card: Card) -> Bool {
   card.context.is_empty()
     or (is_kept_from(card.context, card.answer)
-      and every core in cores_of(card.answer) { is_kept_from(card.context, core) })
+      and (every core in cores_of(card.answer) { is_kept_from(card.context, core) })
+      and every form in context.spaced_forms(card.answer) { is_kept_from(card.context, form) })
 }
 
 spec fn is_kept_from(shown: Str, secret: Str) -> Bool {

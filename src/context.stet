@@ -16,7 +16,10 @@ pub spec fn gives_away(context: Str, answer: Str) -> Bool {
 }
 
 spec fn spells(text: Str, phrase: Str) -> Bool {
-  not phrase.is_empty() and (text.contains(phrase) or loose(text).contains(giveaway(phrase)))
+  not phrase.is_empty()
+    and (text.contains(phrase)
+      or loose(text).contains(giveaway(phrase))
+      or loose(spaced(text)).contains(giveaway(phrase)))
 }
 
 // Joins the parents' titles, outermost first, with a gap for each word that shows the answer.
@@ -30,6 +33,9 @@ pub fn safe_context(parents: [Text], answer: Str) -> Text {
   // Nor does it contain the answer's core.
   claim result.is_empty() or every core in cores_of(answer) { not gives_away(result, core) }
 
+  // Nor either of those, with spaces for its underscores.
+  claim result.is_empty() or every form in spaced_forms(answer) { not gives_away(result, form) }
+
   // The whole answer goes first, so that its article is masked along with its core.
   cores = cores_of(answer)
   var secrets = secrets_of(answer)
@@ -39,7 +45,22 @@ pub fn safe_context(parents: [Text], answer: Str) -> Text {
     secrets.append(secrets_of(core))
   }
 
-  titles = parents.map(title => mask(title, secrets)).filter(title => title != gap and title != "")
+  // Underscores are read as spaces last, since a gap may break up what would have been masked.
+  var titles = parents.map(title => mask(title, secrets, loose))
+  forms = spaced_forms(answer)
+  for at, form in forms {
+    invariant covers(secrets, answer) and every core in cores { covers(secrets, core) }
+    invariant every done in forms[..at] { covers(secrets, done) }
+
+    secrets.append(secrets_of(form))
+  }
+
+  for edit title in titles {
+    if forms.is_empty() and not title.has('_') { continue }
+    title = mask(title, secrets, text => loose(spaced(text)))
+  }
+
+  titles.retain(title => title != gap and title != "")
 
   // The answer may still run across two titles, or be part of a gap. Then outer titles are dropped.
   for first in 0..titles.size {
@@ -49,6 +70,29 @@ pub fn safe_context(parents: [Text], answer: Str) -> Text {
 
   ""
 }
+
+// Lists the answer and its cores with spaces for their underscores, if it has any between words.
+pub fn spaced_forms(answer: Str) -> List<Text> {
+  whole = spaced(answer)
+  if whole == answer { return [] }
+
+  // A space may set off an article or an aside, but a subscript doesn't, as in $a_n$.
+  [whole] + cores_of(answer).map(core => spaced(core)) + cores_of(spaced(visible(answer)))
+}
+
+// Puts a space for each underscore between two words. Any other may be emphasis.
+fn spaced(text: Str) -> Text {
+  if not text.has('_') { return text }
+  words = text.split(' ').map(word => {
+    (before, rest) = unicode.split_prefix_where(word, is_outside_word)
+    (middle, after) = unicode.split_suffix_where(rest, is_outside_word)
+    "{before}{middle.replace("_", " ")}{after}"
+  })
+
+  words.join(" ")
+}
+
+fn is_outside_word(char: Char) -> Bool { not (unicode.is_letter(char) or unicode.is_digit(char)) }
 
 // The answer or its core, as written or as displayed, and the looser spelling that gives that away.
 type Secret { exact: Text, giveaway: Text }
@@ -75,7 +119,9 @@ fn secrets_of(answer: Str) -> List<Secret> {
 }
 
 fn Secret.is_in(self, text: Str) -> Bool {
-  text.contains(@exact) or loose(text).contains(@giveaway)
+  text.contains(@exact)
+    or loose(text).contains(@giveaway)
+    or (text.has('_') and loose(spaced(text)).contains(@giveaway))
 }
 
 fn Secret.is_displayed_by(self, text: Str) -> Bool {
@@ -117,16 +163,16 @@ pub fn loose(text: Str) -> Text {
 }
 
 // What's displayed goes first, since a gap in the plain text may break up a link or a tag.
-fn mask(title: Str, secrets: [Secret]) -> Text {
+fn mask(title: Str, secrets: [Secret], spell: fn(Str) -> Text) -> Text {
   var masked: Text = title
   for secret in secrets {
-    if secret.is_displayed_by(masked) { masked = mask_words(markup.words(masked), secret) }
+    if secret.is_displayed_by(masked) { masked = mask_words(markup.words(masked), secret, spell) }
   }
 
   for secret in secrets {
     if secret.is_in(masked) {
       plain = unicode.words(masked).map(word => Word { written: word, seen: word })
-      masked = mask_words(plain, secret)
+      masked = mask_words(plain, secret, spell)
     }
   }
 
@@ -134,9 +180,9 @@ fn mask(title: Str, secrets: [Secret]) -> Text {
 }
 
 // Whole words are masked, since "Introduct[...]" would tell that the answer is "ion".
-fn mask_words(words: [Word], secret: Secret) -> Text {
+fn mask_words(words: [Word], secret: Secret, spell: fn(Str) -> Text) -> Text {
   var shown = List<Str>()
-  for at, shows_secret in words_showing(words, secret.giveaway) {
+  for at, shows_secret in words_showing(words, secret.giveaway, spell) {
     word = if shows_secret or words[at].seen.contains(secret.exact) {
       gap
     } else {
@@ -150,10 +196,10 @@ fn mask_words(words: [Word], secret: Secret) -> Text {
 }
 
 // Says for each word whether it has a part in spelling the secret.
-fn words_showing(words: [Word], secret: Str) -> List<Bool> {
+fn words_showing(words: [Word], secret: Str, spell: fn(Str) -> Text) -> List<Bool> {
   var spelled = "", word_at = List<Size>()  // `word_at` has the word for each byte of `spelled`
   for at, word in words {
-    spelling = loose(word.seen)
+    spelling = spell(word.seen)
     if not spelling.is_empty() { spelled.add("{spelling} ") }
     word_at.grow_to(spelled.size, at)
   }

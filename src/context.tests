@@ -109,6 +109,43 @@ test "another answer's core masks nothing" {
     == "Memory > Hippocampus and sleep"
 }
 
+test "an underscore between two words is a space too, in the answer and in the context" {
+  (title, answer) = each(
+    ("read csv", "`read_csv`"),
+    ("read csv", `read\_csv`),
+    ("read csv", "read__csv"),
+    ("read_csv", "Read CSV"),
+    (`read\_csv`, "read-csv"),
+    ("read csv_file", "read_csv file"),
+    ("[read_csv](a.md) file", "read csv file"),
+    ("Krebs cycle", "[[Krebs_cycle]]"),
+    ("5' end", "5'_end"),
+    ("CO₂ level", "CO₂_level"),
+    ("read csv file", "**the read_csv_file** (pandas)"),
+    ("Krebs cycle", "Krebs_cycle #to_learn"),
+    ("Krebs_cycle", "The Krebs cycle [@krebs_1937]"),
+    ("The hippocampus", "the_hippocampus"),
+    ("Hippocampus", "[[The_hippocampus]]"),
+  )
+  expect safe_context(["Using {title} well"], answer) == "Using [...] well"
+}
+
+test "it's still nothing as well, and masks all that it did" {
+  (title, answer) = each(
+    ("readcsv", "read_csv"),
+    ("read_csv", "readcsv"),
+    ("mito_chon_dria", "mitochondria"),
+    ("_read_, csv", "read, csv"),
+    ("the_ha ha ha", "the ha ha"),
+  )
+  expect safe_context(["Using {title} well"], answer) == "Using [...] well"
+}
+
+test "one word of such an answer masks nothing, and nor does a subscript" {
+  expect safe_context(["Read a csv", "to_csv"], "read_csv") == "Read a csv > to_csv"
+  expect safe_context(["Infinite sums"], "$a_n$") == "Infinite sums"
+}
+
 table Scrap | text: Str {
   lower     | "a"
   upper     | "A"
@@ -267,4 +304,33 @@ test "just the words that show an answer's core are masked, whatever is around i
   context = safe_context(["On {written(spans)}"], answer)
   expect context.starts_with("On")
     and terms_left(context) == terms_to_keep(terms(spans), terms([core]))
+}
+
+// Joins words with underscores where `joints` says so, and otherwise with spaces.
+fn joined(terms: [Term], joints: u8) -> Text {
+  var text = ""
+  for at, term in terms {
+    if at > 0 {
+      text.add(if (joints >> (at % 8)) & 1 == 1 { "_" } else { " " })
+    }
+
+    text.add(term.name)
+  }
+
+  text
+}
+
+type Terms = List<Term> where 1 <= it.size <= 3
+
+test "words are masked whether spaces or underscores join them, in the answer or the title" (
+  secret: Terms,
+  dresses: [Dress; 2],
+  joints: [u8; 2],
+) {
+  forms = List.filled_by(2, at => {
+    "{dresses[at].opener}{joined(secret, joints[at])}{dresses[at].closer}"
+  })
+
+  context = safe_context(["On {forms[0]} too"], forms[1])
+  expect context.starts_with("On") and context.ends_with("too") and terms_left(context) == [none]
 }
