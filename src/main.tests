@@ -483,6 +483,186 @@ test "a deck from before there were names gets them, and only a real move is rep
   })
 }
 
+test "tables, quotations and formulas are read whole, so just a real change is reported"
+    with scenarios {
+  with_notes(() => {
+    write_file("notes/cells.md", "")
+    write_file(
+      "notes/bands.md",
+      """
+        Band | Range
+        --- | ---
+        Alpha | \{\{8-12 Hz}}
+        Theta | \{\{4-8 Hz}}
+
+        | Stage | Wave
+        | :-- | --:
+        | N2 | \{\{spindle}}
+        | N3 | \{\{delta}}
+
+        Bayes gives P(A | B) from
+        the prior and \{\{P(B | A)}}.
+
+        """,
+    )
+
+    write_file(
+      "notes/quote.md",
+      """
+        - > Dose? :: 5 mg,
+          > never with alcohol
+        - > Spindles last about
+          > \{\{one second}} in adults.
+        - > ```haskell
+          > map :: a -> b
+          > ```
+
+        """,
+    )
+
+    write_file(
+      "notes/rule.md",
+      """
+        Hamilton's rule? ::
+        $$
+        rB
+        > C
+        $$
+
+        > Bound? ::
+        > $$
+        > x
+        > > y
+        > $$
+
+        """,
+    )
+
+    expect output_of("update notes") == """
+      new #1 bands.md:3: Alpha | [...]
+      new #2 bands.md:4: Theta | [...]
+      new #3 bands.md:8: | N2 | [...]
+      new #4 bands.md:9: | N3 | [...]
+      new #5 bands.md:11: Bayes gives P(A | B) from the prior and [...].
+      new #6 quote.md:1: > Dose?
+      new #7 quote.md:3: > Spindles last about [...] in adults.
+      new #8 rule.md:1: Hamilton's rule?
+      new #9 rule.md:7: Bound?
+      9 cards: 9 new, 0 restored, 0 moved, 0 reworded, 0 retired; 0 to relearn
+
+      """
+
+    expect output_of("export") == """
+      id,context,question,answer,relearn,source
+      1,bands,Alpha | [...],8-12 Hz,,bands.md:3
+      2,bands,Theta | [...],4-8 Hz,,bands.md:4
+      3,bands,| N2 | [...],spindle,,bands.md:8
+      4,bands,| N3 | [...],delta,,bands.md:9
+      5,bands,Bayes gives P(A | B) from the prior and [...].,P(B | A),,bands.md:11
+      6,quote,> Dose?,"5 mg, never with alcohol",,quote.md:1
+      7,quote,> Spindles last about [...] in adults.,one second,,quote.md:3
+      8,rule,Hamilton's rule?,$$ rB > C $$,,rule.md:1
+      9,rule,Bound?,$$ x > y $$,,rule.md:7
+
+      """
+
+    write_file(
+      "notes/bands.md",
+      """
+        Band | Range
+        --- | ---
+        Alpha | \{\{8-12 Hz}}
+        Theta | \{\{4-8 Hz}}
+        Delta | \{\{1-4 Hz}}
+
+        | Stage | Wave
+        | :-- | --:
+        | N2 | \{\{spindle}}
+        | N3 | \{\{delta}}
+
+        Bayes gives P(A | B) from
+        the prior and \{\{P(B | A)}}.
+
+        """,
+    )
+
+    write_file(
+      "notes/quote.md",
+      """
+        - > Dose? :: 5 mg,
+          > only with food
+        - > Spindles last about
+          > \{\{one second}} in adults.
+        - > ```haskell
+          > map :: a -> b
+          > ```
+
+        """,
+    )
+
+    write_file(
+      "notes/rule.md",
+      """
+        Hamilton's rule? ::
+        $$
+        rB > C
+        $$
+
+        > Bound? ::
+        > $$
+        > x > y
+        > $$
+
+        """,
+    )
+
+    expect output_of("update notes") == """
+      reworded #6 quote.md:1: > Dose?
+        old answer: 5 mg, never with alcohol
+        relearn: 5 mg, only with food
+      new #10 bands.md:5: Delta | [...]
+      10 cards: 1 new, 0 restored, 0 moved, 1 reworded, 0 retired; 1 to relearn
+
+      """
+  })
+}
+
+test "a name or a heading doesn't show an answer that differs only in its underscores"
+    with scenarios {
+  with_notes(() => {
+    write_file("notes/cells.md", "")
+    write_file("notes/Krebs_cycle.md", "Which cycle makes NADH? :: [[Krebs_cycle]]\n")
+    write_file(
+      "notes/energy.md",
+      "# The Krebs_cycle in cells\nNADH comes from the \{\{Krebs cycle}}.\n",
+    )
+    write_file(
+      "notes/pandas_read_csv.md",
+      "Which function loads a table? :: `read_csv`\nWhat does it return? :: A data frame\n",
+    )
+    write_file("notes/read_csv.md", "Load a table with \{\{read_csv}}.\n")
+    expect output_of("update notes") == """
+      new #1 Krebs_cycle.md:1: Which cycle makes NADH?
+      new #2 energy.md:2: NADH comes from the [...].
+      new #3 pandas_read_csv.md:1: Which function loads a table?
+      new #4 pandas_read_csv.md:2: What does it return?
+      new #5 read_csv.md:1: Load a table with [...].
+      5 cards: 5 new, 0 restored, 0 moved, 0 reworded, 0 retired; 0 to relearn
+
+      """
+
+    expect output_of("export") == """
+      id,context,question,answer,relearn,source
+      1,,Which cycle makes NADH?,[[Krebs_cycle]],,Krebs_cycle.md:1
+      2,The [...] in cells,NADH comes from the [...].,Krebs cycle,,energy.md:2
+      3,pandas [...],Which function loads a table?,`read_csv`,,pandas_read_csv.md:1
+      4,pandas read csv,What does it return?,A data frame,,pandas_read_csv.md:2
+      5,,Load a table with [...].,read_csv,,read_csv.md:1
+
+      """
+  })
+}
+
 test "export prints the saved deck" with scenarios {
   with_edited_notes(() => {
     stdout = """
