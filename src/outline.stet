@@ -14,8 +14,9 @@ pub data Outline {
 // A heading with its level, or a list item with its indentation.
 type Ancestor { depth: Int, block: Size }
 
-// A stretch of lines that holds no cards, with where it was opened.
-type Verbatim { line: Int, column: Int, quote_depth: Int, kind: VerbatimKind }
+// A stretch of lines that holds no cards, with where it was opened. If its quotation begins a list
+// item, a line with less indentation than `margin` has left both.
+type Verbatim { line: Int, column: Int, quote_depth: Int, margin: Int, kind: VerbatimKind }
 type VerbatimKind = code(fence: Text) | comment
 
 // What the last block is, if the next line may continue it. An item's wrapped lines are indented
@@ -29,12 +30,12 @@ type Reader {
   open: OpenBlock? = none,
   verbatim: Verbatim? = none,
   quote_depth: Int = 0,
-  math: Span = Span {},            // between two $$, "+ " begins no list item, and ">" no quotation
+  math: Formula = Formula {},      // between two $$, "+ " begins no list item, and ">" no quotation
   table_quote_depth: Int? = none,  // if the last line was in a table
 }
 
-// Some lines that are read as they're written, less the markers of the quotations that they're in.
-type Span { last_line: Int = 0, quote_depth: Int = 0 }
+// Displayed math. Its lines lose only the markers of the quotations that it's in.
+type Formula { last_line: Int = 0, quote_depth: Int = 0 }
 
 // A line without its indentation and its quote markers.
 type Line { number: Int, indent: Int, quote_depth: Int, text: Str, written: Str }
@@ -100,7 +101,7 @@ fn Reader.add(edit self, line: Line, below: [Line]) {
   @table_quote_depth = table_headed_by(line, below)
   if @table_quote_depth is not none { return @add_table_header(line) }
 
-  @math = math_opened_by(line, below) else Span {}
+  @math = math_opened_by(line, below) else Formula {}
 
   if @begins_quotation(line) { @open = none }
   @quote_depth = line.quote_depth
@@ -169,7 +170,8 @@ fn Reader.add_heading(edit self, line: Int, level: Int, title: Str) {
 fn Reader.add_item(edit self, line: Line, content: Str) {
   (inner, checkboxes) = line.past_markers()
   close_from(edit @items, line.indent)
-  @verbatim = inner.opens_verbatim()
+  is_quoted = inner.quote_depth > line.quote_depth
+  @verbatim = inner.opens_verbatim(margin: if is_quoted { line.indent + 1 } else { 0 })
   block = @add_block(line.number, if @verbatim is none { without_checkbox(content) } else { "" })
   @items.push(Ancestor { depth: line.indent, block })
   quote_depth = if may_wrap(inner) { inner.quote_depth } else { line.quote_depth }
@@ -291,7 +293,7 @@ fn may_be_row(line: Line) -> Bool { line.text.has('|') and line.opens_verbatim()
 fn is_callout_title(line: Line) -> Bool { line.quote_depth > 0 and line.text.starts_with("[!") }
 
 // A $$ only opens math if another closes it within the same paragraph or list item.
-fn math_opened_by(opener: Line, below: [Line]) -> Span? {
+fn math_opened_by(opener: Line, below: [Line]) -> Formula? {
   if not tokens.has_unpaired_dollars(opener.text) { return none }
   margin = if is_item(opener) { opener.indent + 1 } else { opener.indent }
   quote_depth = opener.past_markers().0.quote_depth
@@ -299,11 +301,11 @@ fn math_opened_by(opener: Line, below: [Line]) -> Span? {
     line = each.within(quote_depth)
     ends_block = line.text.is_empty()
       or heading(line.text) is not none
-      or verbatim_opened_by(line.text) is not none
+      or verbatim_opened_by(each.text) is not none  // even in a further quotation
       or (is_item(line) and line.indent < margin)
     if ends_block { return none }
     if tokens.has_unpaired_dollars(line.text) {
-      return Span { last_line: line.number, quote_depth }
+      return Formula { last_line: line.number, quote_depth }
     }
   }
 
@@ -312,9 +314,9 @@ fn math_opened_by(opener: Line, below: [Line]) -> Span? {
 
 fn is_item(line: Line) -> Bool { item_text(line.text, may_be_wrapped: false) is not none }
 
-fn Line.opens_verbatim(self) -> Verbatim? {
+fn Line.opens_verbatim(self, margin: Int = 0) -> Verbatim? {
   kind = try verbatim_opened_by(@text)
-  Verbatim { line: @number, column: @indent, quote_depth: @quote_depth, kind }
+  Verbatim { line: @number, column: @indent, quote_depth: @quote_depth, margin, kind }
 }
 
 fn verbatim_opened_by(text: Str) -> VerbatimKind? {
@@ -329,7 +331,8 @@ fn verbatim_opened_by(text: Str) -> VerbatimKind? {
 // Returns the position just after what closes this, or none if it's not on this line.
 fn Verbatim.end_in(self, line: Line) -> Size? {
   match @kind {
-    :code(_) if line.quote_depth < @quote_depth => 0  // Code ends with the quote that it's in.
+    // Code ends with the quote that it's in.
+    :code(_) if line.quote_depth < @quote_depth or line.indent < @margin => 0
     :code(fence) => {
       is_fence = line.text.starts_with(fence) and line.text.bytes.all(byte => byte == fence[0])
       is_nested = line.quote_depth > @quote_depth or line.indent > @column + max_fence_indent

@@ -63,6 +63,7 @@ test "a $$ that opens no math takes in nothing below it" {
   expect sketch("- a $$\n- b $$\n- c") == ["1 a $$", "2 b $$", "3 c"]
   expect sketch("a $$\n# H\nb $$") == ["1 a $$", "2 H", "3 H/b $$"]
   expect sketch("a $$\n```\n$$\n```\nb") == ["1 a $$", "5 b"]
+  expect sketch("a $$\n> ```\n> $$\n> ```\n> b") == ["1 a $$", "5 b"]
   expect sketch("a $$\n> b") == ["1 a $$", "2 b"]
   expect sketch("> a $$\n>\n> b $$") == ["1 a $$", "3 b $$"]
   expect sketch("- a `$$`\n  - b `$$`") == ["1 a `$$`", "2 a `$$`/b `$$`"]
@@ -119,7 +120,7 @@ test "and only if it begins with prose" {
 }
 
 test "code in such a quotation ends with it" {
-  expect sketch("- > ```\n  > no\n- a") == ["1 ", "3 a"]
+  expect sketch("- > ```\n  > no\n{each("-", ">")} a") == ["1 ", "3 a"]
   expect sketch("- > ```\n  > no\n  > ```\n  > a") == ["1 ", "4 /a"]
   expect sketch("- [ ] ```\n      no\n      ```\n- a") == ["1 ", "4 a"]
 }
