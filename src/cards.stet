@@ -47,7 +47,9 @@ pub spec fn keeps_its_secret(card: Card) -> Bool {
   card.context.is_empty()
     or (is_kept_from(card.context, card.answer)
       and (every core in cores_of(card.answer) { is_kept_from(card.context, core) })
-      and every form in context.spaced_forms(card.answer) { is_kept_from(card.context, form) })
+      and every form in context.spaced_forms(card.answer) {
+        not context.gives_away(card.context, form)
+      })
 }
 
 spec fn is_kept_from(shown: Str, secret: Str) -> Bool {
@@ -92,6 +94,8 @@ fn titles_above(block: outline.Block, blocks: [outline.Block], titles: [Text]) -
 }
 
 fn card_for(draft: marks.Draft, place: Place, borrowed: [Text]) -> Card {
+  claim keeps_its_secret(result)
+
   Card {
     kind: draft.kind,
     context: context.safe_context(borrowed, draft.answer),

@@ -37,24 +37,13 @@ pub fn safe_context(parents: [Text], answer: Str) -> Text {
   claim result.is_empty() or every form in spaced_forms(answer) { not gives_away(result, form) }
 
   // The whole answer goes first, so that its article is masked along with its core.
-  cores = cores_of(answer)
   var secrets = secrets_of(answer)
-  for at, core in cores {
-    invariant covers(secrets, answer) and every done in cores[..at] { covers(secrets, done) }
-
-    secrets.append(secrets_of(core))
-  }
+  add_secrets(edit secrets, cores_of(answer))
 
   // Underscores are read as spaces last, since a gap may break up what would have been masked.
   var titles = parents.map(title => mask(title, secrets, loose))
   forms = spaced_forms(answer)
-  for at, form in forms {
-    invariant covers(secrets, answer) and every core in cores { covers(secrets, core) }
-    invariant every done in forms[..at] { covers(secrets, done) }
-
-    secrets.append(secrets_of(form))
-  }
-
+  add_secrets(edit secrets, forms)
   for edit title in titles {
     if forms.is_empty() and not title.has('_') { continue }
     title = mask(title, secrets, text => loose(spaced(text)))
@@ -116,6 +105,17 @@ fn secrets_of(answer: Str) -> List<Secret> {
   }
 
   secrets
+}
+
+fn add_secrets(edit secrets: List<Secret>, phrases: [Text]) {
+  claim every secret in old secrets { secrets.has(secret) }
+  claim every phrase in phrases { covers(secrets, phrase) }
+
+  for at, phrase in phrases {
+    invariant every done in phrases[..at] { covers(secrets, done) }
+
+    secrets.append(secrets_of(phrase))
+  }
 }
 
 fn Secret.is_in(self, text: Str) -> Bool {
