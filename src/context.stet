@@ -111,11 +111,7 @@ fn add_secrets(edit secrets: List<Secret>, phrases: [Text]) {
   claim every secret in old secrets { secrets.has(secret) }
   claim every phrase in phrases { covers(secrets, phrase) }
 
-  for at, phrase in phrases {
-    invariant every done in phrases[..at] { covers(secrets, done) }
-
-    secrets.append(secrets_of(phrase))
-  }
+  for phrase in phrases { secrets.append(secrets_of(phrase)) }
 }
 
 fn Secret.is_in(self, text: Str) -> Bool {
