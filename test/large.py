@@ -80,3 +80,25 @@ with open("notes/all.md", "r+") as note:
 assert run("update", "notes") == [
     "50,000 cards: 0 new, 0 restored, 0 moved, 0 reworded, 0 retired; 50,000 to relearn"]
 assert {row.split(",")[1] for row in run("export")[1:]} == {"Reading 2019"}
+
+
+# Each note asks one question of many drugs, in a table under each. Neighbors then trade answers.
+def write_doses(top, ending, traded):
+    for start in range(0, CARDS, PER_NOTE):
+        with open(f"notes/{start:06}.md", "w") as note:
+            note.write(f"# {top}\n")
+            for at in range(start, start + PER_NOTE):
+                dose = "{{%d mg}}" % (at ^ traded)
+                note.write(f"## Drug {at}\nWhat | How much\n--- | ---\nDose | {dose}{ending}\n")
+
+
+for top, ending, changes in [("Stimulants", "", "50,000 moved, 0 reworded"),
+                             ("Drugs", ".", "0 moved, 50,000 reworded")]:
+    os.remove("deck.json")
+    shutil.rmtree("notes")
+    os.makedirs("notes")
+    write_doses("Drugs", "", traded=0)
+    run("update", "notes")
+    write_doses(top, ending, traded=1)
+    last = run("update", "notes")[-1]
+    assert last == f"50,000 cards: 0 new, 0 restored, {changes}, 0 retired; 50,000 to relearn", last
