@@ -20,7 +20,8 @@ space on both sides. Nothing in `` `code` ``, fenced code, `$math$`, `<!-- comme
 matter is a mark, and nor is `\::` or `\{{`.
 
 Each row of a table is read alone. A table is a line with a bar, a row of dashes and bars just below it,
-and the lines with a bar that follow, with or without their outer bars. A heading or a list item ends it.
+and the lines with a bar that follow, with or without their outer bars. A heading or a list item ends it,
+unless its marker is a whole cell, as in `- | none`.
 
 The headings and list items above a card become its context, less any words that show its answer
 or its answer's core, as "Hippocampus" does for `The hippocampus [@okeefe1971].` An underscore between
@@ -195,9 +196,10 @@ nearer they are. So both cards are marked even if you rename, add or remove a he
 may go unmarked if, in the same update, you:
 - change the questions' words
 - rename the heading or item that tells the two apart, or one below that
-- rename the heading that the card is directly under
-- rename a heading below which the card's headings and items are all the innermost ones of another card
-  with that question, as those of Drugs > Dose are of Drugs > Oral > Dose
+- rename, add or remove the heading that the card is directly under
+- do so to a higher heading, if the card's headings and items below that are all among the innermost of
+  another card with its question. Renaming Drugs leaves Drugs > Dose no nearer to its own new place than
+  Drugs > Oral > Dose is
 - rename the note as well as the heading.
 
 **A fix to your notes goes unmarked where it looks just like a move or a restored card.** If one heading has
@@ -245,7 +247,8 @@ These are proved of each update:
   That each card is held to the right one is only tested.
 - If the answer under an id changes, it's marked for relearning. So is a hidden phrase that's found to
   fill another blank. Finding that, and so marking both cards of a swap, is only tested. So is marking
-  two cards that trade answers, where each id follows its answer.
+  two cards that trade answers, where each id follows its answer, with or without a tidied question or a
+  renamed heading.
 - No update clears a mark. Nor does it mark a new card, or an active one that has kept its wording and
   its place.
 - When a card is reworded, its old wording and mark are kept for `split`. No other change in an update
