@@ -1,13 +1,5 @@
 # Notes
 
-## Open questions
-- Does "exact matches go first" put every exact match before a tidied question? I took it to mean the
-  ones that go before an unchanged question, and then that question itself. So a question that's tidied
-  in its place keeps its id even if its new wording is a retired card's, or that of a copy elsewhere.
-- Is a heading or a list item that has a bar, just below a table, one of its rows? The ticket's words say
-  so, but `- See [[note|this]]` is hardly meant as one. So it ends the table, as in Markdown, unless its
-  marker is a whole cell, as in `- | none`. A row such as `# of trials | 20` needs its first bar.
-
 ## Rules that must always hold
 1. A card that I haven't changed, and whose wording no other card shares, keeps its identity wherever
    I move it. This is a rule of updates, and a correction may overrule it.
@@ -52,6 +44,8 @@ Reading notes:
 - Only an item's first marker is dropped, so `- - a :: b` asks "- a", and `- > a :: b` asks "> a".
   The quote markers of its wrapped lines are dropped, and code or a comment may begin after any marker.
 - Indented text is never code, since outlines are indented too.
+- A heading or a list item ends a table, unless its marker is a whole cell, as in `- | none`. So a row such
+  as `# of trials | 20` needs its first bar.
 - A line that begins and ends with a bar is a row even without a row of dashes. A row keeps a `>` that
   isn't the marker of a quotation that its table is in. Code or a comment that runs on ends a table.
 - Each row of a table is read alone, as it's written. So its bars and its other cells are part of the
@@ -88,7 +82,8 @@ Identity:
 - Cards are matched in this order: unique wording; the same wording in the same place; the same
   question in the same place; a question that's only tidied, in the same place; the same wording
   elsewhere; a retired card's exact wording; a question that no other card asks; and likeness, which
-  has to be closer for a card that has also moved.
+  has to be closer for a card that has also moved. So a question that's tidied in its place goes before
+  a copy elsewhere or a retired card.
 - A question is only tidied if it changes just in case, spacing or punctuation. One that's nothing but
   punctuation is compared as it's written.
 - Copies of a card that stay in one place keep the order that they were written in, whatever their ids.
