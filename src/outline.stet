@@ -1,4 +1,6 @@
 // Splits a Markdown note into headings, list items and paragraphs, and finds what each is under.
+import ./lines { Inner, Line, heading, is_callout_title, is_divider, is_item, item_text, may_wrap }
+import ./lines { split_margin, underline_level, without_checkbox }
 import ./tokens
 
 // A heading, a list item or a paragraph. Its text has a "\n" wherever the note has a line break,
@@ -37,13 +39,7 @@ type Reader {
 // Displayed math. Its lines lose only the markers of the quotations that it's in.
 type Formula { last_line: Int = 0, quote_depth: Int = 0 }
 
-// A line without its indentation and its quote markers.
-type Line { number: Int, indent: Int, quote_depth: Int, text: Str, written: Str }
-
-const tab_width = 4
-const max_heading_level = 6
 const max_fence_indent = 3
-const digits = ascii_set("0123456789")
 const table_rule_bytes = ascii_set("-|: \t")
 
 pub fn parse(note: Str) -> Outline {
@@ -63,28 +59,6 @@ fn front_matter_size(lines: [Str]) -> Size {
   end = lines[1..].find_where(line => line is "---" | "...") else return 0
   end + 2
 }
-
-fn split_margin(number: Int, line: Str, max_depth: Int? = none) -> Line {
-  var indent = 0, quote_depth = 0, at = 0
-  while at < line.size {
-    match line[at] {
-      ' ' => indent += 1
-      '\t' => indent += tab_width - indent % tab_width
-      '>' if max_depth != quote_depth => {
-        quote_depth += 1
-        if line.get(at + 1) == ' ' { at += 1 }
-      }
-      else => break
-    }
-
-    at += 1
-  }
-
-  Line { number, indent, quote_depth, text: line[at..], written: line }
-}
-
-// Drops only so many quote markers, and leaves any others in the text.
-fn Line.within(self, quote_depth: Int) -> Line { split_margin(@number, @written, quote_depth) }
 
 fn Reader.add(edit self, line: Line, below: [Line]) {
   if @verbatim is some(verbatim) {
@@ -115,7 +89,7 @@ fn Reader.add(edit self, line: Line, below: [Line]) {
     @add_heading(line.number, level, title)
   } else if item_text(line.text, may_be_wrapped: @lines_up(line)) is some(text) {
     @add_item(line, text)
-  } else if line.opens_verbatim() is some(verbatim) {
+  } else if opens_verbatim(line) is some(verbatim) {
     @verbatim = verbatim
     @open = none
   } else {
@@ -168,36 +142,15 @@ fn Reader.add_heading(edit self, line: Int, level: Int, title: Str) {
 }
 
 fn Reader.add_item(edit self, line: Line, content: Str) {
-  (inner, checkboxes) = line.past_markers()
+  Inner { line: inner, checkbox_width } = line.past_markers()
   close_from(edit @items, line.indent)
   is_quoted = inner.quote_depth > line.quote_depth
-  @verbatim = inner.opens_verbatim(margin: if is_quoted { line.indent + 1 } else { 0 })
+  @verbatim = opens_verbatim(inner, margin: if is_quoted { line.indent + 1 } else { 0 })
   block = @add_block(line.number, if @verbatim is none { without_checkbox(content) } else { "" })
   @items.push(Ancestor { depth: line.indent, block })
   quote_depth = if may_wrap(inner) { inner.quote_depth } else { line.quote_depth }
-  wrap_indents: List<Int> = [inner.indent - checkboxes, inner.indent]
+  wrap_indents: List<Int> = [inner.indent - checkbox_width, inner.indent]
   @open = if @verbatim is none { :item(wrap_indents, quote_depth) } else { none }
-}
-
-// An item may begin with a quotation or with another item. This returns what's inside them all,
-// indented to where it begins, and how much of that indentation is checkboxes.
-fn Line.past_markers(self) -> (Line, Int) {
-  var inner = self, checkboxes = 0
-  while item_text(inner.text, may_be_wrapped: false) is some(content) {
-    text = without_checkbox(content)
-    rest = split_margin(@number, text)
-    checkboxes += content.size - text.size
-    inner.indent += inner.text.size - text.size + rest.indent
-    inner.quote_depth += rest.quote_depth
-    inner.text = rest.text
-  }
-
-  (inner, checkboxes)
-}
-
-fn may_wrap(line: Line) -> Bool {
-  not (line.text.is_empty() or is_divider(line.text) or is_callout_title(line))
-    and heading(line.text) is none
 }
 
 fn Reader.add_prose(edit self, line: Line) {
@@ -224,51 +177,6 @@ fn close_from(edit ancestors: List<Ancestor>, depth: Int) {
   while ancestors.last() is some(last) and last.depth >= depth { _ = ancestors.pop() }
 }
 
-fn heading(text: Str) -> (Int, Str)? {
-  level = text.skip(0, "#")
-  if not (1 <= level <= max_heading_level) { return none }
-  title = try after_marker(text, level)
-
-  // Closing hashes are dropped, but not the one in "C#".
-  bare = title.trim_end_chars("#")
-  (level, if bare.is_empty() or bare.ends_with(" ") { bare.trim_end() } else { title })
-}
-
-fn underline_level(text: Str) -> Int? {
-  if text.size < 2 { return none }
-  if text.skip(0, "=") == text.size { 1 } else if text.skip(0, "-") == text.size { 2 } else { none }
-}
-
-// A horizontal rule, or the row of colons that ends one of Pandoc's divisions.
-fn is_divider(text: Str) -> Bool {
-  ["-", "*", "_", ":"].any(mark => {
-    text.starts_with(mark) and text.count(mark) >= 3 and text.replace(mark, "").is_blank()
-  })
-}
-
-// Returns what follows a list item's marker.
-fn item_text(text: Str, may_be_wrapped: Bool) -> Str? {
-  if text.get(0) is some('-' | '*' | '+') { return after_marker(text, 1) }
-  number_size = text.skip(0, digits)
-  if number_size == 0 or text.get(number_size) is not some('.' | ')') { return none }
-  item = try after_marker(text, number_size + 1)
-
-  // A wrapped sentence may put "2019." at the start of a line, or "1." on a line of its own.
-  starts_list = text[..number_size] == "1" and not item.is_empty()
-  if starts_list or not may_be_wrapped { item } else { none }
-}
-
-// Ticking an item doesn't reword its card.
-fn without_checkbox(item: Str) -> Str {
-  item.strip_prefix("[ ] ") else item.strip_prefix("[x] ") else item.strip_prefix("[X] ") else item
-}
-
-// A marker only counts if a space or the end of the line follows it.
-fn after_marker(text: Str, marker_size: Int) -> Str? {
-  if text.get(marker_size) is some(next) and not next.is_space() { return none }
-  text[marker_size..].trim_start()
-}
-
 // Such a line is taken for a table's row even if there's no row of dashes.
 fn has_outer_bars(text: Str) -> Bool { text.starts_with("|") and text.ends_with("|") }
 
@@ -279,7 +187,7 @@ fn table_headed_by(line: Line, below: [Line]) -> Int? {
     and rule.text.has('-')
     and rule.text.has('|')
   if not is_rule { return none }
-  (header, _) = line.past_markers()
+  header = line.past_markers().line
   if may_be_row(header) and header.quote_depth >= rule.quote_depth {
     rule.quote_depth
   } else {
@@ -287,16 +195,13 @@ fn table_headed_by(line: Line, below: [Line]) -> Int? {
   }
 }
 
-fn may_be_row(line: Line) -> Bool { line.text.has('|') and line.opens_verbatim() is none }
-
-// The first line of a quote such as "> [!note] Title".
-fn is_callout_title(line: Line) -> Bool { line.quote_depth > 0 and line.text.starts_with("[!") }
+fn may_be_row(line: Line) -> Bool { line.text.has('|') and opens_verbatim(line) is none }
 
 // A $$ only opens math if another closes it within the same paragraph or list item.
 fn math_opened_by(opener: Line, below: [Line]) -> Formula? {
   if not tokens.has_unpaired_dollars(opener.text) { return none }
   margin = if is_item(opener) { opener.indent + 1 } else { opener.indent }
-  quote_depth = opener.past_markers().0.quote_depth
+  quote_depth = opener.past_markers().line.quote_depth
   for each in below {
     line = each.within(quote_depth)
     ends_block = line.text.is_empty()
@@ -312,11 +217,9 @@ fn math_opened_by(opener: Line, below: [Line]) -> Formula? {
   none
 }
 
-fn is_item(line: Line) -> Bool { item_text(line.text, may_be_wrapped: false) is not none }
-
-fn Line.opens_verbatim(self, margin: Int = 0) -> Verbatim? {
-  kind = try verbatim_opened_by(@text)
-  Verbatim { line: @number, column: @indent, quote_depth: @quote_depth, margin, kind }
+fn opens_verbatim(line: Line, margin: Int = 0) -> Verbatim? {
+  kind = try verbatim_opened_by(line.text)
+  Verbatim { line: line.number, column: line.indent, quote_depth: line.quote_depth, margin, kind }
 }
 
 fn verbatim_opened_by(text: Str) -> VerbatimKind? {
