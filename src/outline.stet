@@ -1,7 +1,9 @@
 // Splits a Markdown note into headings, list items and paragraphs, and finds what each is under.
-import ./lines { Inner, Line, heading, is_callout_title, is_divider, is_item, item_text, may_wrap }
+import ./formulas
+import ./lines { Inner, Line, heading, is_callout_title, is_divider, item_text, may_wrap }
 import ./lines { split_margin, underline_level, without_checkbox }
-import ./tokens
+import ./tables
+import ./verbatim { Verbatim }
 
 // A heading, a list item or a paragraph. Its text has a "\n" wherever the note has a line break,
 // and `parent` is the position of the heading or list item that it's directly under.
@@ -16,121 +18,155 @@ pub data Outline {
 // A heading with its level, or a list item with its indentation.
 type Ancestor { depth: Int, block: Size }
 
-// A stretch of lines that holds no cards, with where it was opened. If its quotation begins a list
-// item, a line with less indentation than `margin` has left both.
-type Verbatim { line: Int, column: Int, quote_depth: Int, margin: Int, kind: VerbatimKind }
-type VerbatimKind = code(fence: Text) | comment
+// The last block, while the next line may continue it. A formula's further lines aren't `latest`.
+type OpenBlock { kind: OpenKind, latest: Line }
+type OpenKind = paragraph | item(first: Line, inner: Inner)
 
-// What the last block is, if the next line may continue it. An item's wrapped lines are indented
-// to line up with its checkbox or with its words, and may repeat the quote markers before those.
-type OpenBlock = paragraph | item(wrap_indents: List<Int>, quote_depth: Int)
-
+// A table, a formula, code or a comment is read to its end in one go, so the reader never has to
+// remember that it's inside one.
 type Reader {
+  lines: List<Line>,
+  next: Size,  // the position of the first line that hasn't been read
   blocks: List<Block> = [],
   headings: List<Ancestor> = [],
   items: List<Ancestor> = [],
   open: OpenBlock? = none,
-  verbatim: Verbatim? = none,
-  quote_depth: Int = 0,
-  math: Formula = Formula {},      // between two $$, "+ " begins no list item, and ">" no quotation
-  table_quote_depth: Int? = none,  // if the last line was in a table
+  unclosed_line: Int? = none,
 }
-
-// Displayed math. Its lines lose only the markers of the quotations that it's in.
-type Formula { last_line: Int = 0, quote_depth: Int = 0 }
-
-const max_fence_indent = 3
-const table_rule_bytes = ascii_set("-|: \t")
 
 pub fn parse(note: Str) -> Outline {
   text = note.replace("\r\n", "\n").replace("\r", "\n")
-  lines = text.lines().map(line => line.trim_end())
-  split = List.filled_by(lines.size, at => split_margin(at + 1, lines[at]))
-  front_matter = lines[..front_matter_size(lines)].map(line => copy line)
-  var reader = Reader {}
-  for at in front_matter.size..split.size { reader.add(split[at], below: split[at + 1..]) }
-  Outline { front_matter, blocks: reader.blocks, unclosed_line: reader.verbatim?.line }
+  written = text.lines().map(line => line.trim_end())
+  front_matter = written[..front_matter_size(written)].map(line => copy line)
+  var reader = Reader {
+    lines: List.filled_by(written.size, at => split_margin(at + 1, written[at])),
+    next: front_matter.size,
+  }
+
+  while reader.next < reader.lines.size { reader.read_on() }
+  Outline { front_matter, blocks: reader.blocks, unclosed_line: reader.unclosed_line }
 }
 
 // Returns how many lines the YAML at the top takes. A rule with a blank line below isn't YAML.
-fn front_matter_size(lines: [Str]) -> Size {
-  ["---", second, ..] = lines else return 0
+fn front_matter_size(written: [Str]) -> Size {
+  ["---", second, ..] = written else return 0
   if second.is_empty() { return 0 }
-  end = lines[1..].find_where(line => line is "---" | "...") else return 0
+  end = written[1..].find_where(line => line is "---" | "...") else return 0
   end + 2
 }
 
-fn Reader.add(edit self, line: Line, below: [Line]) {
-  if @verbatim is some(verbatim) {
-    end = verbatim.end_in(line) else return
-    @verbatim = none
-    return @add(Line { ..line, text: line.text[end..].trim_start() }, below)
+// Reads the next line, and the rest of whatever it opens.
+fn Reader.read_on(edit self) {
+  line = @lines[@next]
+  @next += 1
+
+  // A table goes first, since its header may look like a heading, and a cell may have a $$.
+  if @lines.get(@next) is some(below) and tables.is_header(line, below) {
+    return @read_table(line, dashes: below)
   }
 
-  if @is_in_math(line) and @open is not none { return @add_prose(line.within(@math.quote_depth)) }
-  if @table_quote_depth is some(depth) and @continues_table(line, depth) {
-    return @add_prose(line.within(depth))
+  formula = formulas.opened_by(line, @lines[@next..])
+  @add(line, opens_formula: formula is not none)
+
+  // Only a block that can wrap takes in the formula's lines, so a heading doesn't.
+  if formula is some(further) and @open is not none {
+    for text in further { @extend_block(text) }
+    @next += further.size
+  }
+}
+
+fn Reader.read_table(edit self, header: Line, dashes: Line) {
+  from header
+
+  // A table may begin on an item's first line, and its rows are then below that item.
+  if item_text(header.text, may_be_wrapped: false) is some(content) {
+    @add_item(header, content)
+    @open = none
+  } else {
+    @add_alone(header)
   }
 
-  @table_quote_depth = table_headed_by(line, below)
-  if @table_quote_depth is not none { return @add_table_header(line) }
+  while @lines.get(@next) is some(line) and tables.next_row(line, dashes, @margin()) is some(row) {
+    @add_alone(row)
+    @next += 1
+  }
+}
 
-  @math = math_opened_by(line, below) else Formula {}
+// Leaves whatever follows the end of the code or comment to be read next, as a line of its own.
+fn Reader.skip(edit self, stretch: Verbatim) {
+  @open = none
+  while edit @lines.get(@next) is some(line) {
+    if stretch.end_in(line) is some(end) {
+      line.text = line.text[end..].trim_start()
+      return
+    }
+
+    @next += 1
+  }
+
+  @unclosed_line = stretch.opener.number
+}
+
+// The first case that fits wins. So "---" below a paragraph is an underline and not a divider,
+// "* * *" is a divider and not an item, and only a line that's nothing else continues a block.
+fn Reader.add(edit self, line: Line, opens_formula: Bool) {
+  from line
 
   if @begins_quotation(line) { @open = none }
-  @quote_depth = line.quote_depth
 
-  if @open == :paragraph and underline_level(line.text) is some(level) {
+  if @open?.kind is some(:paragraph) and underline_level(line.text) is some(level) {
     title = @blocks.pop() else panic("an open paragraph is the last block")
     @add_heading(title.line, level, title.text)
   } else if line.text.is_empty() or is_divider(line.text) {
     @open = none
   } else if heading(line.text) is some((level, title)) {
     @add_heading(line.number, level, title)
-  } else if item_text(line.text, may_be_wrapped: @lines_up(line)) is some(text) {
-    @add_item(line, text)
-  } else if opens_verbatim(line) is some(verbatim) {
-    @verbatim = verbatim
-    @open = none
+  } else if item_text(line.text, may_be_wrapped: @lines_up(line)) is some(content) {
+    @add_item(line, content)
+  } else if verbatim.opened_by(line) is some(stretch) {
+    @skip(stretch)
+  } else if not opens_formula and stands_alone(line) {
+    @add_alone(line)
   } else {
     @add_prose(line)
   }
 }
 
-fn Reader.is_in_math(self, line: Line) -> Bool { line.number <= @math.last_line }
-
-// A heading or a list item ends a table, unless its marker is a whole cell, as in "- | none".
-fn Reader.continues_table(self, line: Line, quote_depth: Int) -> Bool {
-  row = line.within(quote_depth)
-  if row.quote_depth < quote_depth or not may_be_row(row) { return false }
-  words = heading(row.text)?.1 else item_text(row.text, may_be_wrapped: false) else return true
-  words.starts_with("|") and @is_in_items(row)
+fn stands_alone(line: Line) -> Bool {
+  tables.is_row(line, has_dashes: false) or is_callout_title(line)
 }
 
-// A table may begin on an item's first line.
-fn Reader.add_table_header(edit self, line: Line) {
-  content = item_text(line.text, may_be_wrapped: false) else return @add_prose(line)
-  @add_item(line, content)
-  @open = none
-}
-
+// Says whether the line is quoted more deeply than the open block, which it then ends.
 fn Reader.begins_quotation(self, line: Line) -> Bool {
-  if @open is some(:item(_, quote_depth)) and @is_in_items(line) {
-    return line.quote_depth > quote_depth
+  open = @open else return false
+  quoted_like = match open.kind {
+    // Within an item, wrapped lines may repeat the quote markers that come before its words.
+    :item(first, inner) if line.indent >= @margin() => {
+      if may_wrap(inner.line) { inner.line } else { first }
+    }
+    else => open.latest
   }
 
-  line.quote_depth > @quote_depth
+  line.quote_depth > quoted_like.quote_depth
 }
 
-fn Reader.is_in_items(self, line: Line) -> Bool { @items.all(item => item.depth < line.indent) }
-
+// Says whether the line is indented as a wrapped line of the open block would be.
 fn Reader.lines_up(self, line: Line) -> Bool {
-  match @open {
+  open = @open else return false
+  match open.kind {
     // A line that's back at the margin of a list has left the paragraph in that list's item.
-    some(:paragraph) => @is_in_items(line)
-    some(:item(wrap_indents, _)) => wrap_indents.has(line.indent)
-    none => false
+    :paragraph => line.indent >= @margin()
+
+    // An item's wrapped lines begin below its words, or below its checkbox.
+    :item(_, inner) => {
+      line.indent == inner.line.indent or line.indent == inner.line.indent - inner.checkbox_width
+    }
   }
+}
+
+// The least indentation that a line needs to be inside all of the current list items.
+fn Reader.margin(self) -> Int {
+  if @items.last() is some(item) { item.depth + 1 } else { 0 }
 }
 
 fn Reader.add_heading(edit self, line: Int, level: Int, title: Str) {
@@ -142,28 +178,38 @@ fn Reader.add_heading(edit self, line: Int, level: Int, title: Str) {
 }
 
 fn Reader.add_item(edit self, line: Line, content: Str) {
-  Inner { line: inner, checkbox_width } = line.past_markers()
+  from line
+
+  inner = line.past_markers()
+  is_quoted = inner.line.quote_depth > line.quote_depth
+  opened = verbatim.opened_by(inner.line, margin: if is_quoted { line.indent + 1 } else { 0 })
   close_from(edit @items, line.indent)
-  is_quoted = inner.quote_depth > line.quote_depth
-  @verbatim = opens_verbatim(inner, margin: if is_quoted { line.indent + 1 } else { 0 })
-  block = @add_block(line.number, if @verbatim is none { without_checkbox(content) } else { "" })
+  block = @add_block(line.number, if opened is none { without_checkbox(content) } else { "" })
   @items.push(Ancestor { depth: line.indent, block })
-  quote_depth = if may_wrap(inner) { inner.quote_depth } else { line.quote_depth }
-  wrap_indents: List<Int> = [inner.indent - checkbox_width, inner.indent]
-  @open = if @verbatim is none { :item(wrap_indents, quote_depth) } else { none }
+  match opened {
+    some(stretch) => @skip(stretch)
+    none => @open = OpenBlock { kind: :item(line, inner), latest: line }
+  }
 }
 
+// Continues the open block, or else begins a paragraph.
 fn Reader.add_prose(edit self, line: Line) {
-  stands_alone = @table_quote_depth is not none
-    or (not @is_in_math(line) and (has_outer_bars(line.text) or is_callout_title(line)))
-  if @open is not none and not stands_alone {
-    @blocks[@blocks.size - 1].text.add("\n{line.text}")
-    return
-  }
+  from line
 
+  if edit @open is some(open) {
+    open.latest = line
+    @extend_block(line.text)
+  } else {
+    @add_alone(line)
+    @open = OpenBlock { kind: :paragraph, latest: line }
+  }
+}
+
+// Adds a block that has just this line.
+fn Reader.add_alone(edit self, line: Line) {
   close_from(edit @items, line.indent)
   _ = @add_block(line.number, line.text)
-  @open = if stands_alone { none } else { :paragraph }
+  @open = none
 }
 
 fn Reader.add_block(edit self, line: Int, text: Str) -> Size {
@@ -173,74 +219,8 @@ fn Reader.add_block(edit self, line: Int, text: Str) -> Size {
   @blocks.size - 1
 }
 
+fn Reader.extend_block(edit self, text: Str) { @blocks[@blocks.size - 1].text.add("\n{text}") }
+
 fn close_from(edit ancestors: List<Ancestor>, depth: Int) {
   while ancestors.last() is some(last) and last.depth >= depth { _ = ancestors.pop() }
-}
-
-// Such a line is taken for a table's row even if there's no row of dashes.
-fn has_outer_bars(text: Str) -> Bool { text.starts_with("|") and text.ends_with("|") }
-
-// If a row of dashes and bars makes this line a table's header, returns the table's quote depth.
-fn table_headed_by(line: Line, below: [Line]) -> Int? {
-  rule = try below.first()
-  is_rule = rule.text.skip(0, table_rule_bytes) == rule.text.size
-    and rule.text.has('-')
-    and rule.text.has('|')
-  if not is_rule { return none }
-  header = line.past_markers().line
-  if may_be_row(header) and header.quote_depth >= rule.quote_depth {
-    rule.quote_depth
-  } else {
-    none
-  }
-}
-
-fn may_be_row(line: Line) -> Bool { line.text.has('|') and opens_verbatim(line) is none }
-
-// A $$ only opens math if another closes it within the same paragraph or list item.
-fn math_opened_by(opener: Line, below: [Line]) -> Formula? {
-  if not tokens.has_unpaired_dollars(opener.text) { return none }
-  margin = if is_item(opener) { opener.indent + 1 } else { opener.indent }
-  quote_depth = opener.past_markers().line.quote_depth
-  for each in below {
-    line = each.within(quote_depth)
-    ends_block = line.text.is_empty()
-      or heading(line.text) is not none
-      or verbatim_opened_by(each.text) is not none  // even in a further quotation
-      or (is_item(line) and line.indent < margin)
-    if ends_block { return none }
-    if tokens.has_unpaired_dollars(line.text) {
-      return Formula { last_line: line.number, quote_depth }
-    }
-  }
-
-  none
-}
-
-fn opens_verbatim(line: Line, margin: Int = 0) -> Verbatim? {
-  kind = try verbatim_opened_by(line.text)
-  Verbatim { line: line.number, column: line.indent, quote_depth: line.quote_depth, margin, kind }
-}
-
-fn verbatim_opened_by(text: Str) -> VerbatimKind? {
-  ticks = text.skip(0, "`")
-  tildes = text.skip(0, "~")
-  if ticks >= 3 and not text[ticks..].has('`') { return :code(text[..ticks]) }
-  if tildes >= 3 { return :code(text[..tildes]) }
-  if text.starts_with("<!--") and not text.contains("-->") { return :comment }
-  none
-}
-
-// Returns the position just after what closes this, or none if it's not on this line.
-fn Verbatim.end_in(self, line: Line) -> Size? {
-  match @kind {
-    // Code ends with the quote that it's in.
-    :code(_) if line.quote_depth < @quote_depth or line.indent < @margin => 0
-    :code(fence) => {
-      is_fence = line.text.starts_with(fence) and line.text.bytes.all(byte => byte == fence[0])
-      is_nested = line.quote_depth > @quote_depth or line.indent > @column + max_fence_indent
-      if is_fence and not is_nested { line.text.size } else { none }
-    }
-    :comment => "-->".size + try line.text.find_bytes("-->")
-  }
 }
