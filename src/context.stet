@@ -1,9 +1,9 @@
 // Words the context that a card borrows from its parents, so that it doesn't give the answer away.
-import text_search
 import unicode
 import ./cores { cores_of }
 import ./marks { gap }
 import ./markup { Word, visible }
+import ./spelling { loose, spaced }
 
 const between_parents = " > "
 
@@ -69,20 +69,6 @@ pub fn spaced_forms(answer: Str) -> List<Text> {
   [whole] + cores_of(answer).map(core => spaced(core)) + cores_of(spaced(visible(answer)))
 }
 
-// Puts a space for each underscore between two words. Any other may be emphasis.
-fn spaced(text: Str) -> Text {
-  if not text.has('_') { return text }
-  words = text.split(' ').map(word => {
-    (before, rest) = unicode.split_prefix_where(word, is_outside_word)
-    (middle, after) = unicode.split_suffix_where(rest, is_outside_word)
-    "{before}{middle.replace("_", " ")}{after}"
-  })
-
-  words.join(" ")
-}
-
-fn is_outside_word(char: Char) -> Bool { not (unicode.is_letter(char) or unicode.is_digit(char)) }
-
 // The answer or its core, as written or as displayed, and the looser spelling that gives that away.
 type Secret { exact: Text, giveaway: Text }
 
@@ -138,24 +124,6 @@ fn giveaway(answer: Str) -> Text {
 fn is_punctuation(char: Char) -> Bool {
   char is ' ' | '.' | ',' | ';' | ':' | '!' | '?' | '\'' | '(' | ')' | '|'
     or (Int(char) > 127 and unicode.category(char).label.starts_with("P"))
-}
-
-// Spells text without case, accents, emphasis, double quotes or hyphens, and with its operators
-// evenly spaced, since none of those would hide an answer.
-pub fn loose(text: Str) -> Text {
-  var plain = ""
-  for char in text_search.fold(unicode.nfkc(text)).chars {
-    match char {
-      '*' | '_' | '`' | '$' | '[' | ']' => {}
-      '"' | '“' | '”' | '„' | '«' | '»' => {}
-      '-' | '−' | '\u{2010}'..='\u{2015}' => plain.push(' ')
-      '‘' | '’' => plain.push('\'')
-      _ if unicode.category(char) is :math_symbol => plain.add(" {char} ")
-      else => if not unicode.is_default_ignorable(char) { plain.push_char(char) }
-    }
-  }
-
-  unicode.words(plain).join(" ")
 }
 
 // What's displayed goes first, since a gap in the plain text may break up a link or a tag.

@@ -1,8 +1,8 @@
 // Recognizes a card that has been reworded, by how much of its text is the same and where it is.
 import unicode
 import ./cards { Card, Place }
-import ./context { loose }
 import ./matching { Pair }
+import ./spelling { loose }
 
 // The further apart two cards are, the more alike they have to be. A side's likeness is a
 // percentage, so the two sides' total is out of 200. The bonus favors the nearer of two candidates.

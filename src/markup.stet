@@ -14,7 +14,7 @@ const markup_starts = ascii_set(`\&<%![]{=~^$`)
 const wiki_target_ends = ascii_set("[]|")
 const name_bytes = ascii_set_where(byte => byte is 'a'..='z' | 'A'..='Z' | '0'..='9' | '-')
 
-// Square brackets, backticks and the marks of emphasis stay, since `context.loose` ignores them.
+// Square brackets, backticks and the marks of emphasis stay, since `spelling.loose` ignores them.
 pub fn visible(text: Str) -> Text {
   if text.find_in(markup_starts) is none { return text }
   tidy(words(text).map(word => copy word.seen).join(" "))
