@@ -1,7 +1,6 @@
 // Draws the cards from one note.
 import unicode
 import ./context
-import ./cores { cores_of }
 import ./marks { Kind, gap }
 import ./names { name_of }
 import ./outline
@@ -43,18 +42,7 @@ pub data Drawn { cards: List<Card> = [], warnings: List<Warning> = [] }
 
 const unclosed_message = "this code or comment is never closed, so nothing below it makes a card"
 
-pub spec fn keeps_its_secret(card: Card) -> Bool {
-  card.context.is_empty()
-    or (is_kept_from(card.context, card.answer)
-      and (every core in cores_of(card.answer) { is_kept_from(card.context, core) })
-      and every form in context.spaced_forms(card.answer) {
-        not context.gives_away(card.context, form)
-      })
-}
-
-spec fn is_kept_from(shown: Str, secret: Str) -> Bool {
-  not (shown.contains(secret) or context.gives_away(shown, secret))
-}
+pub spec fn keeps_its_secret(card: Card) -> Bool { context.keeps_secret(card.context, card.answer) }
 
 pub fn Drawn.add_note(edit self, file: Str, note: Str) {
   claim if (every card in old @cards { keeps_its_secret(card) }) {

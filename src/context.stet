@@ -7,8 +7,21 @@ import ./spelling { loose, spaced }
 
 const between_parents = " > "
 
+// Says that a context shows neither the answer, nor its core, nor either of those with spaces for
+// its underscores.
+pub spec fn keeps_secret(context: Str, answer: Str) -> Bool {
+  context.is_empty()
+    or (is_kept_from(context, answer)
+      and (every core in cores_of(answer) { is_kept_from(context, core) })
+      and every form in spaced_forms(answer) { is_kept_from(context, form) })
+}
+
+spec fn is_kept_from(context: Str, phrase: Str) -> Bool {
+  not (context.contains(phrase) or gives_away(context, phrase))
+}
+
 // A card may be shown as plain text or as Markdown, so each side is looked at in both ways.
-pub spec fn gives_away(context: Str, answer: Str) -> Bool {
+spec fn gives_away(context: Str, answer: Str) -> Bool {
   spells(context, answer)
     or spells(context, visible(answer))
     or spells(visible(context), answer)
@@ -25,30 +38,10 @@ spec fn spells(text: Str, phrase: Str) -> Bool {
 // Joins the parents' titles, outermost first, with a gap for each word that shows the answer.
 pub fn safe_context(parents: [Text], answer: Str) -> Text {
   require not answer.is_empty()
+  claim keeps_secret(result, answer)
 
-  // The context never contains the answer, either as it's written or in another spelling.
-  claim result.is_empty() or not result.contains(answer)
-  claim result.is_empty() or not gives_away(result, answer)
-
-  // Nor does it contain the answer's core.
-  claim result.is_empty() or every core in cores_of(answer) { not gives_away(result, core) }
-
-  // Nor either of those, with spaces for its underscores.
-  claim result.is_empty() or every form in spaced_forms(answer) { not gives_away(result, form) }
-
-  // The whole answer goes first, so that its article is masked along with its core.
-  var secrets = secrets_of(answer)
-  add_secrets(edit secrets, cores_of(answer))
-
-  // Underscores are read as spaces last, since a gap may break up what would have been masked.
-  var titles = parents.map(title => mask(title, secrets, loose))
-  forms = spaced_forms(answer)
-  add_secrets(edit secrets, forms)
-  for edit title in titles {
-    if forms.is_empty() and not title.has('_') { continue }
-    title = mask(title, secrets, text => loose(spaced(text)))
-  }
-
+  secrets = secrets_of(answer)
+  var titles = parents.map(title => mask(title, secrets))
   titles.retain(title => title != gap and title != "")
 
   // The answer may still run across two titles, or be part of a gap. Then outer titles are dropped.
@@ -61,7 +54,7 @@ pub fn safe_context(parents: [Text], answer: Str) -> Text {
 }
 
 // Lists the answer and its cores with spaces for their underscores, if it has any between words.
-pub fn spaced_forms(answer: Str) -> List<Text> {
+fn spaced_forms(answer: Str) -> List<Text> {
   whole = spaced(answer)
   if whole == answer { return [] }
 
@@ -69,8 +62,23 @@ pub fn spaced_forms(answer: Str) -> List<Text> {
   [whole] + cores_of(answer).map(core => spaced(core)) + cores_of(spaced(visible(answer)))
 }
 
-// The answer or its core, as written or as displayed, and the looser spelling that gives that away.
-type Secret { exact: Text, giveaway: Text }
+// How an underscore between two words is read. A title is masked in each way, with spaces last,
+// since their gaps may break up what would otherwise have been masked.
+type Underscores = ignored | as_spaces
+
+fn Underscores.spell(self, text: Str) -> Text {
+  match self {
+    :ignored => loose(text)
+    :as_spaces => loose(spaced(text))
+  }
+}
+
+// Something that a context mustn't show: the answer or its core, as written or as displayed.
+type Secret {
+  exact: Text,
+  giveaway: Text,   // the looser spelling that gives it away
+  is_spaced: Bool,  // it's one of the `spaced_forms`
+}
 
 spec fn covers(secrets: [Secret], phrase: Str) -> Bool {
   has_secret(secrets, phrase)
@@ -81,29 +89,42 @@ spec fn has_secret(secrets: [Secret], exact: Str) -> Bool {
   any secret in secrets { secret.exact == exact and secret.giveaway == giveaway(exact) }
 }
 
+// The whole answer goes first, so that its article is masked along with its core.
 fn secrets_of(answer: Str) -> List<Secret> {
   claim covers(result, answer)
+  claim every core in cores_of(answer) { covers(result, core) }
+  claim every form in spaced_forms(answer) { covers(result, form) }
 
-  var secrets: List<Secret> = [Secret { exact: answer, giveaway: giveaway(answer) }]
-  seen = visible(answer)
-  if seen != answer and not seen.is_empty() {
-    secrets.push(Secret { exact: seen, giveaway: giveaway(seen) })
+  var secrets = written_and_seen(answer, is_spaced: false)
+  add_secrets(edit secrets, cores_of(answer), is_spaced: false)
+  add_secrets(edit secrets, spaced_forms(answer), is_spaced: true)
+  secrets
+}
+
+fn add_secrets(edit secrets: List<Secret>, phrases: [Text], is_spaced: Bool) {
+  claim every secret in old secrets { secrets.has(secret) }
+  claim every phrase in phrases { covers(secrets, phrase) }
+
+  for phrase in phrases { secrets.append(written_and_seen(phrase, is_spaced)) }
+}
+
+fn written_and_seen(phrase: Str, is_spaced: Bool) -> List<Secret> {
+  claim covers(result, phrase)
+
+  var secrets: List<Secret> = [Secret { exact: phrase, giveaway: giveaway(phrase), is_spaced }]
+  seen = visible(phrase)
+  if seen != phrase and not seen.is_empty() {
+    secrets.push(Secret { exact: seen, giveaway: giveaway(seen), is_spaced })
   }
 
   secrets
 }
 
-fn add_secrets(edit secrets: List<Secret>, phrases: [Text]) {
-  claim every secret in old secrets { secrets.has(secret) }
-  claim every phrase in phrases { covers(secrets, phrase) }
-
-  for phrase in phrases { secrets.append(secrets_of(phrase)) }
-}
-
+// Says whether the text has the secret, however its underscores are read.
 fn Secret.is_in(self, text: Str) -> Bool {
   text.contains(@exact)
-    or loose(text).contains(@giveaway)
-    or (text.has('_') and loose(spaced(text)).contains(@giveaway))
+    or Underscores.ignored.spell(text).contains(@giveaway)
+    or (text.has('_') and Underscores.as_spaces.spell(text).contains(@giveaway))
 }
 
 fn Secret.is_displayed_by(self, text: Str) -> Bool {
@@ -126,27 +147,47 @@ fn is_punctuation(char: Char) -> Bool {
     or (Int(char) > 127 and unicode.category(char).label.starts_with("P"))
 }
 
-// What's displayed goes first, since a gap in the plain text may break up a link or a tag.
-fn mask(title: Str, secrets: [Secret], spell: fn(Str) -> Text) -> Text {
+// `Secret.is_in` only says that a secret is somewhere in the title. Each reading of the underscores
+// then masks the words that spell it in that reading, which may be none.
+fn mask(title: Str, secrets: [Secret]) -> Text {
   var masked: Text = title
-  for secret in secrets {
-    if secret.is_displayed_by(masked) { masked = mask_words(markup.words(masked), secret, spell) }
-  }
+  for underscores in Underscores.all {
+    sought = underscores.secrets_to_mask(masked, secrets)
 
-  for secret in secrets {
-    if secret.is_in(masked) {
-      plain = unicode.words(masked).map(word => Word { written: word, seen: word })
-      masked = mask_words(plain, secret, spell)
+    // What's displayed goes first, since a gap in the plain text may break up a link or a tag.
+    for secret in sought {
+      if secret.is_displayed_by(masked) {
+        masked = mask_words(markup.words(masked), secret, underscores)
+      }
+    }
+
+    for secret in sought {
+      if secret.is_in(masked) {
+        plain = unicode.words(masked).map(word => Word { written: word, seen: word })
+        masked = mask_words(plain, secret, underscores)
+      }
     }
   }
 
   masked
 }
 
+// The spaced forms, which come last, wait until underscores are read as spaces. That's only done if
+// the title or the answer has one.
+fn Underscores.secrets_to_mask(self, title: Str, secrets: [Secret]) -> [Secret] {
+  from secrets
+
+  first_spaced = secrets.find_where(secret => secret.is_spaced)
+  match self {
+    :ignored => secrets[..first_spaced else secrets.size]
+    :as_spaces => if title.has('_') or first_spaced is not none { secrets } else { [] }
+  }
+}
+
 // Whole words are masked, since "Introduct[...]" would tell that the answer is "ion".
-fn mask_words(words: [Word], secret: Secret, spell: fn(Str) -> Text) -> Text {
+fn mask_words(words: [Word], secret: Secret, underscores: Underscores) -> Text {
   var shown = List<Str>()
-  for at, shows_secret in words_showing(words, secret.giveaway, spell) {
+  for at, shows_secret in words_showing(words, secret.giveaway, underscores) {
     word = if shows_secret or words[at].seen.contains(secret.exact) {
       gap
     } else {
@@ -160,10 +201,10 @@ fn mask_words(words: [Word], secret: Secret, spell: fn(Str) -> Text) -> Text {
 }
 
 // Says for each word whether it has a part in spelling the secret.
-fn words_showing(words: [Word], secret: Str, spell: fn(Str) -> Text) -> List<Bool> {
+fn words_showing(words: [Word], secret: Str, underscores: Underscores) -> List<Bool> {
   var spelled = "", word_at = List<Size>()  // `word_at` has the word for each byte of `spelled`
   for at, word in words {
-    spelling = spell(word.seen)
+    spelling = underscores.spell(word.seen)
     if not spelling.is_empty() { spelled.add("{spelling} ") }
     word_at.grow_to(spelled.size, at)
   }
