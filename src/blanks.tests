@@ -52,7 +52,7 @@ fn is_opened_by(card: Card, opening: Str) -> Bool {
 
 // After an earlier version, some cards are retired, and the ids aren't in the order written.
 fn learned(earlier: Version, current: Version) -> Deck {
-  var studied = Deck().updated(earlier.cards()).updated(current.cards())
+  var studied = Deck().updated(earlier.cards()).deck.updated(current.cards()).deck
   studied.mark_relearned(studied.entries.map(entry => entry.id))
   studied
 }
@@ -75,7 +75,7 @@ test "after any two unrepeated phrases are swapped, neither one's card is left u
         if not (is_unrepeated(parts, left) and is_unrepeated(parts, right)) { continue }
         var swapped = Version { ..current, file, is_lower }
         swapped.paragraphs[at].swap(first, second)
-        now = was.updated(swapped.cards())
+        now = was.updated(swapped.cards()).deck
         for index, entry in was.entries {
           is_swapped = not entry.retired
             and is_opened_by(entry.card, openings[at])
@@ -98,7 +98,7 @@ test "a phrase that keeps its answer is marked just if it has another number, ou
   var turned = current
   for edit parts in turned.paragraphs { parts.reverse() }
   for edited in [later, turned] {
-    now = was.updated(edited.cards())
+    now = was.updated(edited.cards()).deck
     for index, entry in was.entries {
       next = now.entries[index]
       if entry.retired or next.retired or next.card.answer != entry.card.answer { continue }
@@ -131,7 +131,7 @@ test "each phrase's number is found from the cards, whatever order they're in" (
 }
 
 fn marked_answers(earlier: Str, later: Str) -> List<Text> {
-  now = Deck().updated(draw(earlier)).updated(draw(later))
+  now = Deck().updated(draw(earlier)).deck.updated(draw(later)).deck
   now.entries.filter(entry => entry.relearn).map(entry => entry.card.answer)
 }
 

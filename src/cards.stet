@@ -18,6 +18,11 @@ pub fn Place.ending(self, names: Int) -> Place {
 
 pub data Card { kind: Kind, context: Text, question: Text, answer: Text, place: Place, line: Int }
 
+// A new kind, context, place or line is no rewording.
+pub fn Card.rewords(self, earlier: Card) -> Bool {
+  @question != earlier.question or @answer != earlier.answer
+}
+
 // The question without its case, spacing and punctuation, unless punctuation is all that it has.
 // Its gaps stay, and so do symbols such as < and +.
 pub fn Card.bare_question(self) -> Text {

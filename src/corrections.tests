@@ -34,7 +34,7 @@ test "a split id can be restored, but its step is used up" {
   var deck = deck_after(["a|p :: 1", "a|p :: 2", "a|p :: 3"])
   expect deck.split(1) == 2
   expect deck.split(1) fails CantCorrect { id: 1, obstacle: :retired }
-  deck = deck.updated(draw("a|p :: 3\np :: 2"))
+  deck = deck.updated(draw("a|p :: 3\np :: 2")).deck
   expect listing(deck) == ["1 a p=2 relearn", "2 a p=3"]
   id = each(1, 2)
   expect deck.split(id) fails CantCorrect { obstacle: :nothing_to_undo, .. }
@@ -68,7 +68,7 @@ test "an id that was given up isn't restored, even for its exact wording and pla
   var deck = deck_after(["a|p :: 1", "b|q :: 2"])
   deck.join(1, 2)
   file = each("b", "c")
-  expect listing(deck.updated(draw("b|q :: 2|{file}|q :: 2")))
+  expect listing(deck.updated(draw("b|q :: 2|{file}|q :: 2")).deck)
     == ["1 b q=2 relearn", "2 b q=2 retired into 1", "3 {file} q=2"]
 }
 
@@ -102,23 +102,23 @@ test "a correction to one of two copies in the same place lasts" {
   copies = "a|q :: 2\nq :: 2"
   var joined = deck_after(["a|p :: 1", copies])
   joined.join(1, each(2, 3))
-  expect joined.updated(draw(copies)) == joined
+  expect joined.updated(draw(copies)).deck == joined
 
   var split = deck_after(["a|q :: 1", "a|q :: 2", copies])
   expect split.split(1) == 3
-  expect split.updated(draw(copies)) == split
+  expect split.updated(draw(copies)).deck == split
 }
 
 test "so it does if they're on the same line" {
   var deck = deck_after(["a|p :: 1", "a|x ::: x"])
   deck.join(1, 3)
-  expect deck.updated(draw("a|x ::: x")) == deck
+  expect deck.updated(draw("a|x ::: x")).deck == deck
 }
 
 test "and if something is then written above them" {
   var deck = deck_after(["a|p :: 1", "a|q :: 2\nq :: 2"])
   deck.join(1, 3)
-  later = deck.updated(draw("a|r :: 3\nq :: 2\nq :: 2"))
+  later = deck.updated(draw("a|r :: 3\nq :: 2\nq :: 2")).deck
   active = later.entries.filter(entry => not entry.retired)
   expect active.map(entry => (entry.id, entry.card.line)) == [(1, 3), (2, 2), (4, 1)]
 }
@@ -126,7 +126,7 @@ test "and if something is then written above them" {
 test "if one of them is deleted, the older id stays" {
   var deck = deck_after(["a|p :: 2", "a|q :: 2\nq :: 2"])
   deck.join(1, 3)
-  expect listing(deck.updated(draw("a|q :: 2")))
+  expect listing(deck.updated(draw("a|q :: 2")).deck)
     == ["1 a q=2", "2 a q=2 retired", "3 a q=2 retired into 1"]
 }
 
@@ -231,14 +231,14 @@ fn expect_same(deck: Deck, model: Model) {
 test "any history of updates and corrections goes as the ticket says" (history: List<Action>) {
   var deck = deck_after(["a|p :: 1\nq :: 1"]), model = Model {}, found = draw("a|p :: 2\np :: 2")
   model.follow_update(deck)
-  deck = deck.updated(found)
+  deck = deck.updated(found).deck
   model.follow_update(deck)
   for action in history {
     match action {
       :update(a, b) => {
         texts = [a, b].map(lines => lines.map(line => line.text).join("\n\n"))
         found = draw("a|{texts[0]}|b|{texts[1]}")
-        deck = deck.updated(found)
+        deck = deck.updated(found).deck
         model.follow_update(deck)
       }
       :join(first, second) => {
@@ -267,7 +267,7 @@ test "any history of updates and corrections goes as the ticket says" (history: 
       expect studied.count(each => each == card) == found.count(each => each == card)
     }
 
-    expect deck.updated(found) == deck
+    expect deck.updated(found).deck == deck
   }
 
   expect decode(deck.encode()) == deck

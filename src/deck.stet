@@ -4,7 +4,8 @@ import ./blanks { Blanks }
 import ./cards { Card }
 import ./identity
 import ./matching { Matching }
-import ./prompts { Prompt }
+import ./prompts
+import ./relearning { Evidence, Reason }
 
 part corrections, proofs/deck
 
@@ -84,40 +85,48 @@ spec fn copies_in(entries: [Entry], card: Card) -> Int {
   entries.count(entry => not entry.retired and entry.card == card)
 }
 
-// Returns the deck for notes that now hold the cards in `found`.
-pub fn Deck.updated(self, found: [Card]) -> Deck {
+// What an update gives. Only the deck is saved, and the reasons are for the report.
+pub data Updated {
+  deck: Deck,
+  reasons: List<Reason?>,  // for each of the earlier deck's entries, why this update marks it
+}
+
+// Works out the deck for notes that now hold the cards in `found`.
+pub fn Deck.updated(self, found: [Card]) -> Updated {
   // No id is dropped, so none is free to be used again.
-  claim result.entries.size >= @entries.size
+  claim result.deck.entries.size >= @entries.size
 
   // A retired card's id only ever goes to a card with its very wording.
   claim every at, was in @entries {
-    if was.retired { identity.same_wording(result.entries[at].card, was.card) }
+    if was.retired {
+      identity.same_wording(result.deck.entries[at].card, was.card)
+    }
   }
 
   // An active card's id only goes to a card that asks the same question, or that's much like it. In
   // the same place, the question may have been tidied.
   claim every at, was in @entries {
-    result.entries[at].retired or identity.may_succeed(was, result.entries[at].card)
+    result.deck.entries[at].retired or identity.may_succeed(was, result.deck.entries[at].card)
   }
 
   // A retired card is kept as it was last seen, so that it can be restored.
   claim every at, was in @entries {
-    if result.entries[at].retired { result.entries[at] == Entry { ..was, retired: true } }
+    if result.deck.entries[at].retired { result.deck.entries[at] == Entry { ..was, retired: true } }
   }
 
   // An unchanged card with unique wording keeps its id, wherever it is now.
   claim every from in 0..@entries.size {
     every to in 0..found.size {
       if identity.is_unchanged_and_unique(@entries, from, found, to) {
-        result.entries[from].card == found[to] and not result.entries[from].retired
+        result.deck.entries[from].card == found[to] and not result.deck.entries[from].retired
       }
     }
   }
 
   // A changed answer is marked, and no update clears a mark.
   claim every at, was in @entries {
-    if was.relearn or result.entries[at].card.answer != was.card.answer {
-      result.entries[at].relearn
+    if was.relearn or result.deck.entries[at].card.answer != was.card.answer {
+      result.deck.entries[at].relearn
     }
   }
 
@@ -126,58 +135,71 @@ pub fn Deck.updated(self, found: [Card]) -> Deck {
     if blanks.fills_another(
       was.card,
       Blanks(@active_cards()),
-      result.entries[at].card,
+      result.deck.entries[at].card,
       Blanks(found),
     ) {
-      result.entries[at].relearn
+      result.deck.entries[at].relearn
     }
   }
 
   // A card that has kept its wording and its place gets no new mark, and nor does a new card.
   claim every at, was in @entries {
     if not was.retired
-        and identity.same_wording(result.entries[at].card, was.card)
-        and result.entries[at].card.place == was.card.place {
-      result.entries[at].relearn == was.relearn
+        and identity.same_wording(result.deck.entries[at].card, was.card)
+        and result.deck.entries[at].card.place == was.card.place {
+      result.deck.entries[at].relearn == was.relearn
     }
   }
 
-  claim every at in @entries.size..result.entries.size {
-    not result.entries[at].relearn and not result.entries[at].retired
+  claim every at in @entries.size..result.deck.entries.size {
+    not result.deck.entries[at].relearn and not result.deck.entries[at].retired
   }
 
   // A rewording is remembered in place of the step before, and nothing else is a step.
   claim every at, was in @entries {
-    if identity.same_wording(result.entries[at].card, was.card) {
-      result.entries[at].previous == was.previous
+    if identity.same_wording(result.deck.entries[at].card, was.card) {
+      result.deck.entries[at].previous == was.previous
     } else {
-      result.entries[at].previous == Previous { relearn: was.relearn, card: was.card }
+      result.deck.entries[at].previous == Previous { relearn: was.relearn, card: was.card }
     }
   }
 
-  claim every at in @entries.size..result.entries.size { result.entries[at].previous is none }
+  claim every at in @entries.size..result.deck.entries.size {
+    result.deck.entries[at].previous is none
+  }
 
   // An id that has been given up stays just as it is, and an update gives up no other.
   claim every at, was in @entries {
-    if was.joined is none { result.entries[at].joined is none } else { result.entries[at] == was }
+    if was.joined is none {
+      result.deck.entries[at].joined is none
+    } else {
+      result.deck.entries[at] == was
+    }
   }
 
   // The active cards are the ones in the notes.
   claim every card in found {
-    any entry in result.entries { not entry.retired and entry.card == card }
+    any entry in result.deck.entries { not entry.retired and entry.card == card }
   }
 
-  claim every entry in result.entries { entry.retired or found.has(entry.card) }
+  claim every entry in result.deck.entries { entry.retired or found.has(entry.card) }
 
   // Each is there just as often as it's in the notes, so none is doubled and no copy is lost.
   claim every card: Card {
-    copies_in(result.entries, card) == found.count(each => each == card)
+    copies_in(result.deck.entries, card) == found.count(each => each == card)
   }
 
   matches = identity.identify(@entries, found)
-  outdated = prompts.outdated(@entries, found)
-  earlier = Blanks(@active_cards())
-  later = Blanks(found)
+  evidence = Evidence {
+    outdated: prompts.outdated(@entries, found),
+    earlier: Blanks(@active_cards()),
+    later: Blanks(found),
+  }
+
+  reasons = List<Reason?>.filled_by(@entries.size, at => {
+    evidence.reason_for(@entries[at], found[try matches.successors[at]])
+  })
+
   var entries = List<Entry>()
   proof counts_line_up(matches, found)
   for at, entry in @entries {
@@ -187,7 +209,7 @@ pub fn Deck.updated(self, found: [Card]) -> Deck {
 
     proof next_matched(matches, found, at)
     entries.push(match matches.successors[at] {
-      some(successor) => entry.revised(found[successor], outdated, earlier, later)
+      some(successor) => entry.revised(found[successor], reasons[at])
       none => Entry { ..entry, retired: true }
     })
   }
@@ -209,20 +231,19 @@ pub fn Deck.updated(self, found: [Card]) -> Deck {
     }
   }
 
-  Deck { entries }
+  Updated { deck: Deck { entries }, reasons }
 }
 
-fn Entry.revised(self, card: Card, outdated: Set<Prompt>, earlier: Blanks, later: Blanks) -> Entry {
-  has_arrived = @retired or card.place != @card.place or card.question != @card.question
-  has_new_answer = card.answer != @card.answer
-    or (has_arrived and prompts.replaces_an_answer(self, card, outdated))
-    or blanks.fills_another(@card, earlier, card, later)
-  is_reworded = card.question != @card.question or card.answer != @card.answer
+fn Entry.revised(self, card: Card, reason: Reason?) -> Entry {
   Entry {
     ..self,
     retired: false,
-    relearn: @relearn or has_new_answer,
+    relearn: @relearn or reason is not none,
     card,
-    previous: if is_reworded { Previous { relearn: @relearn, card: @card } } else { @previous },
+    previous: if card.rewords(@card) {
+      Previous { relearn: @relearn, card: @card }
+    } else {
+      @previous
+    },
   }
 }

@@ -35,7 +35,7 @@ test "so does a deck with any text in it, and every kind of card" (
 ) {
   // The notes never give a card a blank side.
   found = later.filter(card => not card.question.is_empty() and not card.answer.is_empty())
-  deck = Deck().updated(earlier).updated(found)
+  deck = Deck().updated(earlier).deck.updated(found).deck
   expect decode(deck.encode()) == deck
 }
 
@@ -141,9 +141,9 @@ test "the rules hold through any history of the notes" (history: List<List<Jotti
   var deck = Deck()
   for version in history {
     found = version.map(card_of)
-    next = deck.updated(found)
+    next = deck.updated(found).deck
     expect_rules(deck, found, next)
-    expect next.updated(found) == next  // Running again changes nothing.
+    expect next.updated(found).deck == next  // Running again changes nothing.
     deck = next
   }
 }
@@ -212,7 +212,7 @@ test "each id stays with its own topic, as cards come, go, move and change" (
     }
 
     model = next
-    deck = deck.updated(found)
+    deck = deck.updated(found).deck
     expect deck.entries.map(entry => (entry.card, entry.retired, entry.relearn))
       == model.map(each => (each.card(), each.retired, each.relearn))
   }
@@ -262,8 +262,8 @@ test "tidying the notes leaves each paper's card with its id, and marks none" (
   later = List.filled_by(4, paper => layout.card(paper, verdicts[paper], tidying))
 
   // The ids aren't in the order of the notes, unless she read the papers in that order.
-  was = Deck().updated(earlier[2 * first_read..]).updated(earlier)
-  now = was.updated(later)
+  was = Deck().updated(earlier[2 * first_read..]).deck.updated(earlier).deck
+  now = was.updated(later).deck
   for paper, card in later {
     expect entry_of(now, card) == Entry { ..entry_of(was, earlier[paper]), card }
   }
@@ -276,9 +276,9 @@ test "just the papers whose answers have changed are to be studied, however the 
   corrected: [Verdict; 4],
 ) {
   if not layout.survives(tidying) { return }
-  was = Deck().updated(List.filled_by(4, paper => layout.card(paper, learned[paper])))
+  was = Deck().updated(List.filled_by(4, paper => layout.card(paper, learned[paper]))).deck
   later = List.filled_by(4, paper => layout.card(paper, corrected[paper], tidying))
-  now = was.updated(later)
+  now = was.updated(later).deck
   for paper, card in later {
     entry = entry_of(now, card)
     is_new = entry.id > was.entries.size

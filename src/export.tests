@@ -2,8 +2,8 @@ import ./samples { deck_after, draw }
 
 test "the table has the active cards, with their safe context and their marks" {
   deck = Deck()
-    .updated(draw("a.md|gone :: 1\n# On ATP\nFuel? :: ADP\nSay \"hi\", twice :: hi hi"))
-    .updated(draw("a.md|# On ATP\nFuel? :: ATP\nSay \"hi\", twice :: hi hi"))
+    .updated(draw("a.md|gone :: 1\n# On ATP\nFuel? :: ADP\nSay \"hi\", twice :: hi hi")).deck
+    .updated(draw("a.md|# On ATP\nFuel? :: ATP\nSay \"hi\", twice :: hi hi")).deck
   expect to_csv(deck).lines() == [
     "id,context,question,answer,relearn,source",
     "2,On [...],Fuel?,ATP,relearn,a.md:2",
@@ -12,7 +12,7 @@ test "the table has the active cards, with their safe context and their marks" {
 }
 
 test "any text reads back from the table, in its own cell" (found: List<Card>) {
-  rows = csv.rows(to_csv(Deck().updated(found)), ',')
+  rows = csv.rows(to_csv(Deck().updated(found).deck), ',')
   expect rows.size == found.size + 1
   for at, card in found {
     source = "{card.place.file}:{card.line}"
@@ -30,9 +30,9 @@ test "the retired table says where each id was joined, even after a later join o
 }
 
 test "any text reads back from that table too" (found: List<Card>) {
-  deck = Deck().updated(found)
+  deck = Deck().updated(found).deck
   expect retired_to_csv(deck) == "id,question,answer,source,joined\n"
-  rows = csv.rows(retired_to_csv(deck.updated([])), ',')
+  rows = csv.rows(retired_to_csv(deck.updated([]).deck), ',')
   expect rows.size == found.size + 1
   for at, card in found {
     source = "{card.place.file}:{card.line}"

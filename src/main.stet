@@ -135,12 +135,12 @@ fn refresh(saved: [u8]?, folder: Path) -> Outcome {
       }
   }
 
-  claim if succeeds { last Deck.updated returned now and result.deck == now }
+  claim if succeeds { last Deck.updated returned now and result.deck == now.deck }
 
   before = if saved is some(contents) { deck.decode(contents) } else { Deck() }
   drawn = notes.draw_cards(folder)
-  after = before.updated(drawn.cards)
-  Outcome { report: report.describe(before, after), deck: after, warnings: drawn.warnings }
+  updated = before.updated(drawn.cards)
+  Outcome { report: report.describe(before, updated), deck: updated.deck, warnings: drawn.warnings }
 }
 
 fn relearned(ids: [Int], path: Path) -> Text {

@@ -64,8 +64,9 @@ type Revision { front_matter: FrontMatter, lines: Lines? }
 
 // Updates the deck, and returns the report's totals.
 fn update(edit deck: Deck, notes: [Text]) -> Text {
-  before = replace(edit deck, deck.updated(draw("a.md|{notes[0]}|b.md|{notes[1]}")))
-  report.describe(before, deck).last() else panic("a report ends with its totals")
+  updated = deck.updated(draw("a.md|{notes[0]}|b.md|{notes[1]}"))
+  before = replace(edit deck, updated.deck)
+  report.describe(before, updated).last() else panic("a report ends with its totals")
 }
 
 test "any history of the notes goes the same with changing titles as with none" (

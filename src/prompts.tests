@@ -56,7 +56,7 @@ test "any two answers that are swapped are to be studied, however each question 
   drawn: Tidieds,
 ) {
   cards = one_in_each_slot(drawn)
-  was = Deck().updated(cards.map(each => each.slot.card(each.earlier, each.answer.name)))
+  was = Deck().updated(cards.map(each => each.slot.card(each.earlier, each.answer.name))).deck
   for second in 0..cards.size {
     for first in 0..second {
       var answers = cards.map(each => each.answer)
@@ -65,7 +65,7 @@ test "any two answers that are swapped are to be studied, however each question 
       later =
         List.filled_by(cards.size, at => { cards[at].slot.card(cards[at].later, answers[at].name) })
 
-      now = was.updated(later)
+      now = was.updated(later).deck
       expect is_to_study(later[first], was, now) and is_to_study(later[second], was, now)
     }
   }
@@ -82,7 +82,7 @@ test "a tidied question keeps its id, and is marked just if its answer has chang
     cards[at].slot.card(cards[at].later, answer)
   })
 
-  now = Deck().updated(earlier).updated(later.reversed())
+  now = Deck().updated(earlier).deck.updated(later.reversed()).deck
   expect now.entries.map(entry => (entry.card, entry.relearn))
     == List.filled_by(cards.size, at => (later[at], cards[at].answer is :unknown))
 }
@@ -124,9 +124,9 @@ test "just the answers that have changed are to be studied, whatever happens to 
   are_items: Bool,
 ) {
   asked = Map.of(drawn, each => (copy each.titles, copy each)).values()
-  was = Deck().updated(asked.map(each => each.card(earlier, are_items, each.learned)))
+  was = Deck().updated(asked.map(each => each.card(earlier, are_items, each.learned))).deck
   cards = asked.map(each => each.card(later, are_items, each.corrected))
-  now = was.updated(cards)
+  now = was.updated(cards).deck
   for at, each in asked {
     if each.corrected != each.learned {
       if each.stands_out(asked) { expect is_to_study(cards[at], was, now) }
@@ -137,6 +137,6 @@ test "just the answers that have changed are to be studied, whatever happens to 
   }
 
   // With the same answers, the new headings alone mark nothing.
-  retitled = was.updated(asked.map(each => each.card(later, are_items, each.learned)))
+  retitled = was.updated(asked.map(each => each.card(later, are_items, each.learned))).deck
   expect retitled.count_to_relearn() == 0 and retitled.entries.size == asked.size
 }

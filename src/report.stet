@@ -1,14 +1,14 @@
 // Says what an update did to the deck.
 import ./cards { Place }
-import ./deck { Deck, Entry }
-import ./prompts { Prompt }
+import ./deck { Deck, Entry, Updated }
+import ./relearning { Reason }
 
 type Change = new | restored | moved | reworded | retired
 
 // Lists each card that changed, by its id, and ends with the totals.
-pub fn describe(before: Deck, after: Deck) -> List<Text> {
+pub fn describe(before: Deck, updated: Updated) -> List<Text> {
+  after = updated.deck
   var lines = List<Text>(), all_changes = List<Change>()
-  outdated = outdated_if_needed(before, after)
   for at, entry in after.entries {
     was = before.entries.get(at)
     changed = if was is some(earlier) { changes(earlier, entry) } else { [Change.new] }
@@ -16,7 +16,7 @@ pub fn describe(before: Deck, after: Deck) -> List<Text> {
 
     lines.push(headline(changed.map(change => change.name).join(", "), entry))
     if was is some(earlier) and not entry.retired {
-      lines.append(details(earlier, entry, outdated))
+      lines.append(details(earlier, entry, updated.reasons[at]))
     }
 
     all_changes.extend(changed)
@@ -59,23 +59,12 @@ fn changes(was: Entry, now: Entry) -> List<Change> {
     :new => false
     :restored => was.retired and not now.retired
     :moved => was.card.place != now.card.place
-    :reworded => was.card.question != now.card.question or was.card.answer != now.card.answer
+    :reworded => now.card.rewords(was.card)
     :retired => now.retired and not was.retired
   })
 }
 
-// Says that a card has just been marked, though its own answer is the same.
-fn needs_reason(was: Entry, now: Entry) -> Bool {
-  now.relearn and not was.relearn and now.card.answer == was.card.answer
-}
-
-// Finding the outdated prompts takes a pass over every card, and few reports need them.
-fn outdated_if_needed(before: Deck, after: Deck) -> Set<Prompt> {
-  if not before.entries.any(was => needs_reason(was, after.entries[was.id - 1])) { return Set() }
-  prompts.outdated(before.entries, after.active_cards())
-}
-
-fn details(was: Entry, now: Entry, outdated: Set<Prompt>) -> List<Text> {
+fn details(was: Entry, now: Entry, reason: Reason?) -> List<Text> {
   var lines = List<Text>()
   if was.card.place != now.card.place {
     lines.push("  from: {path(was.card.place)}")
@@ -83,20 +72,18 @@ fn details(was: Entry, now: Entry, outdated: Set<Prompt>) -> List<Text> {
   }
 
   if was.card.question != now.card.question { lines.push("  old question: {was.card.question}") }
-  if was.card.answer != now.card.answer {
-    lines.push("  old answer: {was.card.answer}")
-    lines.push("  relearn: {now.card.answer}")
-  } else if needs_reason(was, now) {
-    reason = if prompts.replaces_an_answer(was, now.card, outdated) {
-      "the same question had another answer"
-    } else {
-      "it fills another blank now"
-    }
-
-    lines.push("  relearn: {now.card.answer} ({reason})")
-  }
-
+  if reason is some(why) { lines.append(relearning_lines(was, now.card.answer, why)) }
   lines
+}
+
+// A new answer is always shown. The other reasons are only given for a new mark.
+fn relearning_lines(was: Entry, answer: Str, reason: Reason) -> List<Text> {
+  match reason {
+    :new_answer => ["  old answer: {was.card.answer}", "  relearn: {answer}"]
+    _ if was.relearn => []
+    :question_had_another_answer => ["  relearn: {answer} (the same question had another answer)"]
+    :fills_another_blank => ["  relearn: {answer} (it fills another blank now)"]
+  }
 }
 
 fn path(place: Place) -> Text { ([place.file] + place.parents).join(" > ") }

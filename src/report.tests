@@ -1,15 +1,10 @@
 import ./cards { Card }
-import ./samples { Jotting, card_of, draw }
+import ./samples { Jotting, card_of, deck_after, draw }
 
 // Runs an update for each version of the notes, and describes the last.
 fn last_report(versions: [Str]) -> List<Text> {
-  var before = Deck(), after = Deck()
-  for notes in versions {
-    before = copy after
-    after = before.updated(draw(notes))
-  }
-
-  describe(before, after)
+  before = deck_after(versions[..versions.size - 1])
+  describe(before, before.updated(draw(versions[versions.size - 1])))
 }
 
 test "each kind of change is listed and counted" {
@@ -275,9 +270,9 @@ test "the report tells all that happened to the deck, and nothing else" (history
       line: deck.entries.size + at + 1,
     })
 
-    next = deck.updated(found)
-    expect_true_report(describe(deck, next), deck, next)
-    deck = next
+    updated = deck.updated(found)
+    expect_true_report(describe(deck, updated), deck, updated.deck)
+    deck = updated.deck
     if version.size % 2 == 1 { deck.mark_relearned(deck.entries.map(entry => entry.id)) }
   }
 }

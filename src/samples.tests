@@ -15,7 +15,7 @@ pub fn draw(notes: Str) -> List<Card> {
 // Runs an update for each version of the notes.
 pub fn deck_after(versions: [Str]) -> Deck {
   var deck = Deck()
-  for notes in versions { deck = deck.updated(draw(notes)) }
+  for notes in versions { deck = deck.updated(draw(notes)).deck }
   deck
 }
 
