@@ -24,7 +24,8 @@ pub fn Card.rewords(self, earlier: Card) -> Bool {
 }
 
 // The question without its case, spacing and punctuation, unless punctuation is all that it has.
-// Its gaps stay, and so do symbols such as < and +.
+// Its gaps stay, and so do symbols such as < and +. A question has only been *tidied* if its bare
+// form is the same, and that's all that the word means in this program.
 pub fn Card.bare_question(self) -> Text {
   bare = @question.split_text(gap).map(piece => bare_words(piece)).join(gap)
   if bare.is_empty() { @question } else { bare }

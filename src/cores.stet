@@ -1,6 +1,6 @@
 // Finds an answer's core, which is what's left without its article and the asides at its end.
 import ./markup { Word }
-import ./tokens { tidy }
+import ./tokens { evened }
 
 const articles = ["the", "a", "an"]
 
@@ -79,7 +79,7 @@ fn undressed(answer: Str) -> Text {
     if is_shown { plain.push_char(char) }
   }
 
-  tidy(plain)
+  evened(plain)
 }
 
 // `tex` puts a space after the name in $\exp(x)$, which mustn't make a remark of its argument.

@@ -191,7 +191,7 @@ pub fn Deck.updated(self, found: [Card]) -> Updated {
 
   matches = identity.identify(@entries, found)
   evidence = Evidence {
-    outdated: prompts.outdated(@entries, found),
+    outdated: prompts.find_outdated(@entries, found),
     earlier: Blanks(@active_cards()),
     later: Blanks(found),
   }

@@ -227,22 +227,22 @@ table Layout   | file: Str    | heading: Str {
   by_both      | "N.md"       | "# N"
 }
 
-type Tidying = nothing | move_folder | rename_notes | retitle
+type Refiling = nothing | move_folder | rename_notes | retitle
 type Verdict = yes | no | unclear
 
 // Says whether the papers can still be told apart by something that hasn't changed.
-fn Layout.survives(self, tidying: Tidying) -> Bool {
-  match tidying {
+fn Layout.survives(self, refiling: Refiling) -> Bool {
+  match refiling {
     :nothing | :move_folder => true
     :rename_notes => @heading.contains("N")
     :retitle => @file.contains("N")
   }
 }
 
-fn Layout.card(self, paper: Int, verdict: Verdict, tidying: Tidying = :nothing) -> Card {
-  folder = if tidying is :move_folder { "done/2020" } else { "inbox" }
-  file = if tidying is :rename_notes { "on {@file}" } else { @file }
-  heading = if tidying is :retitle { "{@heading} again" } else { @heading }
+fn Layout.card(self, paper: Int, verdict: Verdict, refiling: Refiling = :nothing) -> Card {
+  folder = if refiling is :move_folder { "done/2020" } else { "inbox" }
+  file = if refiling is :rename_notes { "on {@file}" } else { @file }
+  heading = if refiling is :retitle { "{@heading} again" } else { @heading }
   draw("{folder}/{file}|{heading}\n\nRandomized? :: {verdict.name}".replace("N", "{paper}"))[0]
 }
 
@@ -251,15 +251,15 @@ fn entry_of(deck: Deck, card: Card) -> Entry {
     else panic("each card in the notes is in the deck")
 }
 
-test "tidying the notes leaves each paper's card with its id, and marks none" (
+test "refiling the notes leaves each paper's card with its id, and marks none" (
   layout: Layout,
-  tidying: Tidying,
+  refiling: Refiling,
   verdicts: [Verdict; 4],
   first_read: Variant,
 ) {
-  if not layout.survives(tidying) { return }
+  if not layout.survives(refiling) { return }
   earlier = List.filled_by(4, paper => layout.card(paper, verdicts[paper]))
-  later = List.filled_by(4, paper => layout.card(paper, verdicts[paper], tidying))
+  later = List.filled_by(4, paper => layout.card(paper, verdicts[paper], refiling))
 
   // The ids aren't in the order of the notes, unless she read the papers in that order.
   was = Deck().updated(earlier[2 * first_read..]).deck.updated(earlier).deck
@@ -269,15 +269,15 @@ test "tidying the notes leaves each paper's card with its id, and marks none" (
   }
 }
 
-test "just the papers whose answers have changed are to be studied, however the notes are tidied" (
+test "just the papers whose answers have changed are to be studied, however the notes are refiled" (
   layout: Layout,
-  tidying: Tidying,
+  refiling: Refiling,
   learned: [Verdict; 4],
   corrected: [Verdict; 4],
 ) {
-  if not layout.survives(tidying) { return }
+  if not layout.survives(refiling) { return }
   was = Deck().updated(List.filled_by(4, paper => layout.card(paper, learned[paper]))).deck
-  later = List.filled_by(4, paper => layout.card(paper, corrected[paper], tidying))
+  later = List.filled_by(4, paper => layout.card(paper, corrected[paper], refiling))
   now = was.updated(later).deck
   for paper, card in later {
     entry = entry_of(now, card)

@@ -113,11 +113,7 @@ fn update(folder: Path, options: Update) -> Text {
     })
   }
 
-  for warning in outcome.warnings {
-    line = warning.line.map(number => ":{number}") else ""
-    _ = report_error(0, "{warning.file}{line}: {warning.message}")
-  }
-
+  for warning in outcome.warnings { print_warning(warning) }
   printable(outcome.report)
 }
 
@@ -208,6 +204,13 @@ fn printable(lines: [Text]) -> Text {
   lines.map(line => "{printf.replace_control_chars(line)}\n").join("")
 }
 
-fn report_error(exit_code: u8, message: Str) -> u8 {
-  io.report(exit_code, "notecards: {system.unquoted_line(message)}")
+fn print_warning(warning: Warning) {
+  line = warning.line.map(number => ":{number}") else ""
+  Log.line(with_program_name("{warning.file}{line}: {warning.message}"))
 }
+
+fn report_error(exit_code: u8, message: Str) -> u8 {
+  io.report(exit_code, with_program_name(message))
+}
+
+fn with_program_name(message: Str) -> LogLine { "notecards: {system.unquoted_line(message)}" }

@@ -1,5 +1,5 @@
 // Finds the marks in a block of a note, and words the cards that they ask for.
-import ./tokens { Line, Token, tidy }
+import ./tokens { Line, Token, evened }
 
 // The cards of one line are drawn in this order.
 pub type Kind = question | definition | reverse_definition | hidden_phrase
@@ -127,5 +127,5 @@ fn wording(passage: [Token], hiding: Str? = none) -> Text {
     })
   }
 
-  tidy(text)
+  evened(text)
 }

@@ -2,7 +2,7 @@
 import html
 import unicode
 import ./tex
-import ./tokens { math_end, step_over, tidy }
+import ./tokens { math_end, step_over, evened }
 
 // A space in code, in math or in a link's address doesn't end a word.
 pub data Word { written: Text, seen: Text }
@@ -17,10 +17,10 @@ const name_bytes = ascii_set_where(byte => byte is 'a'..='z' | 'A'..='Z' | '0'..
 // Square brackets, backticks and the marks of emphasis stay, since `spelling.loose` ignores them.
 pub fn visible(text: Str) -> Text {
   if text.find_in(markup_starts) is none { return text }
-  tidy(words(text).map(word => copy word.seen).join(" "))
+  evened(words(text).map(word => copy word.seen).join(" "))
 }
 
-// Splits text that's been through `tidy`.
+// Splits text that's been through `evened`.
 pub fn words(text: Str) -> List<Word> {
   var found = List<Word>(), seen = "", word_start = 0, plain_start = 0, at = 0
   while at <= text.size {

@@ -1,12 +1,12 @@
 // Works out a note's name, which stands in for a top heading in its cards' context.
 import unicode
-import ./tokens { tidy }
+import ./tokens { evened }
 
 const title_key = "title:"
 
 pub fn name_of(file: Str, front_matter: [Text]) -> Text {
-  if title_in(front_matter) is some(title) { return tidy(title) }
-  tidy(stem_of(file).replace("_", " "))
+  if title_in(front_matter) is some(title) { return evened(title) }
+  evened(stem_of(file).replace("_", " "))
 }
 
 // This doesn't parse YAML, so a title that goes on below its line may be only a sign such as ">-".

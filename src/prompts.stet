@@ -7,11 +7,11 @@ import ./deck { Entry }
 // A question as she meets it, with something that says where.
 pub type Prompt { question: Text, near: Landmark }
 
-// `tidied` goes with the bare question, so it outlasts a change of case, spacing or punctuation.
-// Those after it outlast some change of place, such as a renamed note or heading.
+// `bare_in_place` goes with `Card.bare_question`, so it outlasts a change of case, spacing or
+// punctuation. Those after it outlast some change of place, such as a renamed note or heading.
 type Landmark =
   | place(Place)
-  | tidied(Place)
+  | bare_in_place(Place)
   | ending(Place)
   | parents(List<Text>)
   | in_note(file: Text, innermost: List<Text>)
@@ -20,7 +20,7 @@ type Landmark =
 // The most exact goes first.
 fn prompts_of(card: Card) -> List<Prompt> {
   place = card.place
-  var landmarks: List<Landmark> = [:place(place), :tidied(place)]
+  var landmarks: List<Landmark> = [:place(place), :bare_in_place(place)]
   for names in reverse 1..=place.depth() { landmarks.push(:ending(place.ending(names))) }
   if not place.parents.is_empty() { landmarks.push(:parents(place.parents)) }
   for shared in reverse 0..=place.parents.size {
@@ -29,12 +29,15 @@ fn prompts_of(card: Card) -> List<Prompt> {
 
   landmarks.push(:anywhere)
   landmarks.map(near => {
-    Prompt { question: if near is :tidied(_) { card.bare_question() } else { card.question }, near }
+    Prompt {
+      question: if near is :bare_in_place(_) { card.bare_question() } else { card.question },
+      near,
+    }
   })
 }
 
-// Finds the prompts that have lost an answer.
-pub fn outdated(known: [Entry], found: [Card]) -> Set<Prompt> {
+// A prompt is outdated if an answer that it had is no longer there.
+pub fn find_outdated(known: [Entry], found: [Card]) -> Set<Prompt> {
   // A card has many prompts, and few cards change. So only look for the answers that have left.
   present = Set.of(found.map(sighting))
   departed = known.filter_map(entry => {
@@ -42,27 +45,29 @@ pub fn outdated(known: [Entry], found: [Card]) -> Set<Prompt> {
   })
 
   sought = Set.of(departed.map(card => copy card.answer))
-  var current = Set<(Prompt, Text)>(), lost = Set<Prompt>()
+  var current = Set<(Prompt, Text)>(), outdated = Set<Prompt>()
   for card in found {
     if not sought.has(card.answer) { continue }
     current.extend(prompts_of(card).map(prompt => (prompt, copy card.answer)))
   }
 
   for card in departed {
-    lost.extend(prompts_of(card).filter(prompt => not current.has((copy prompt, copy card.answer))))
+    outdated.extend(
+      prompts_of(card).filter(prompt => not current.has((copy prompt, copy card.answer)))
+    )
   }
 
-  lost
+  outdated
 }
 
 fn sighting(card: Card) -> (Text, Text, Place) { (card.question, card.answer, card.place) }
 
-// Says whether another answer was lost nearer to the card than where the card itself used to be.
-pub fn replaces_an_answer(was: Entry, card: Card, lost: Set<Prompt>) -> Bool {
+// Says whether the card has an outdated prompt that's nearer to it than where it used to be itself.
+pub fn replaces_an_answer(was: Entry, card: Card, outdated: Set<Prompt>) -> Bool {
   own: List<Prompt> = if was.retired { [] } else { prompts_of(was.card) }
   for prompt in prompts_of(card) {
     if own.has(prompt) { return false }
-    if lost.has(prompt) { return true }
+    if outdated.has(prompt) { return true }
   }
 
   false

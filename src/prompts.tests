@@ -1,4 +1,4 @@
-// These tests swap answers while tidying the notes, and look at what she's asked to study again.
+// These tests swap answers while editing the notes, and look at what she's asked to study again.
 import unicode
 import ./deck { Deck }
 import ./samples { File, draw }

@@ -80,7 +80,7 @@ fn phrase_at(text: Str, at: Size) -> Found? {
   while end < text.size {
     if depth == 0 and text.bytes[end..].starts_with("}}") {
       phrase.add(text[words_start..end])
-      return Found { token: :hidden(tidy(phrase)), end: end + 2, has_mark_in_math }
+      return Found { token: :hidden(evened(phrase)), end: end + 2, has_mark_in_math }
     }
 
     if comment_at(text, end) is some(comment) {
@@ -195,4 +195,4 @@ fn math_closer(text: Str, start: Size, closer: Str) -> Size? {
 }
 
 // Spacing, wrapping and the way that an accent was typed aren't part of a card's wording.
-pub fn tidy(text: Str) -> Text { unicode.nfc(unicode.words(text).join(" ")) }
+pub fn evened(text: Str) -> Text { unicode.nfc(unicode.words(text).join(" ")) }
