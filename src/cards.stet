@@ -6,6 +6,12 @@ import ./names { name_of }
 import ./outline
 
 // Where a card is: its note, and the titles of the headings and list items above it.
+//
+// Three functions rank places by nearness. They differ since each decides something else, so a
+// change to one isn't meant for the others:
+// - `identity.pair_copies` decides which of several identical cards gets which id.
+// - `likeness.distance` decides how much a card may have changed and still keep its id.
+// - `prompts.prompts_of` decides whether a card that has kept its id is marked.
 pub data Place { file: Text, parents: List<Text> }
 
 // How many names the note's path has.

@@ -115,6 +115,9 @@ fn pair_in_place(edit matches: Matching, known: [Entry], found: [Card]) {
 
 // Pairs cards with the same wording: in a note that has moved to another folder, then in a renamed
 // note, then within a note, then anywhere.
+//
+// Every copy gets a partner in the end, so nearness only settles which. Even a weak sign will do
+// for that, such as that neither has any parents, and within a note their order is the last resort.
 fn pair_copies(edit matches: Matching, known: [Entry], found: [Card], pool: Pool) {
   claim matches.extends(old matches)
   claim if is_well_founded(old matches, known, found) { is_well_founded(matches, known, found) }

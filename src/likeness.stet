@@ -88,6 +88,9 @@ fn score(earlier: Profile, later: Profile) -> Int? {
 }
 
 // The same headings in another file suggest that the note was renamed.
+//
+// This is the coarsest ranking of places, since each of its grades needs its own limits on
+// likeness, and the wording does most of the work of choosing.
 fn distance(a: Place, b: Place) -> Distance {
   if a == b { return :same_place }
   if a.file == b.file or (a.parents == b.parents and not a.parents.is_empty()) {

@@ -18,6 +18,10 @@ type Landmark =
   | anywhere
 
 // The most exact goes first.
+//
+// This is the finest ranking of places, since a card is only marked if the outdated prompt is
+// strictly nearer than its own old place, and a tie would hide a trade. So it also counts innermost
+// headings within a note. Having no parents is no landmark, as that's true of unrelated notes too.
 fn prompts_of(card: Card) -> List<Prompt> {
   place = card.place
   var landmarks: List<Landmark> = [:place(place), :bare_in_place(place)]
