@@ -2,7 +2,7 @@
 import random
 import ./cards { Card }
 import ./deck { Deck }
-import ./samples { File, draw }
+import ./samples { File, cards_in, deck_after }
 
 // Some begin alike, and some begin like the gap that stands in for them.
 table Phrase | text: Str {
@@ -32,7 +32,7 @@ fn Version.cards(self) -> List<Card> {
     note.add("{openings[at]} {words.join(" ")}\n\n")
   }
 
-  draw("{@file.name}|{note}")
+  cards_in(@file.name, note)
 }
 
 // Returns a hidden phrase's number, and how many phrases its paragraph has.
@@ -52,7 +52,7 @@ fn is_opened_by(card: Card, opening: Str) -> Bool {
 
 // After an earlier version, some cards are retired, and the ids aren't in the order written.
 fn learned(earlier: Version, current: Version) -> Deck {
-  var studied = Deck().updated(earlier.cards()).deck.updated(current.cards()).deck
+  var studied = deck_after([earlier.cards(), current.cards()])
   studied.mark_relearned(studied.entries.map(entry => entry.id))
   studied
 }
@@ -130,27 +130,28 @@ test "each phrase's number is found from the cards, whatever order they're in" (
   }
 }
 
-fn marked_answers(earlier: Str, later: Str) -> List<Text> {
-  now = Deck().updated(draw(earlier)).deck.updated(draw(later)).deck
+fn marked_answers(earlier: List<Card>, later: List<Card>) -> List<Text> {
+  now = deck_after([earlier, later])
   now.entries.filter(entry => entry.relearn).map(entry => entry.card.answer)
 }
 
 test "a sentence that's only turned around is marked too" {
   expect marked_answers(
-    `a|{{Actin}} binds {{myosin}} in muscle`,
-    `a|In muscle, {{myosin}} binds {{Actin}}`,
+    cards_in("a", `{{Actin}} binds {{myosin}} in muscle`),
+    cards_in("a", `In muscle, {{myosin}} binds {{Actin}}`),
   ) == ["Actin", "myosin"]
 }
 
 test "a phrase whose question is the same isn't marked, even if it has another number" {
   expect marked_answers(
-    `a|{{Actin}} binds {{myosin}} with ATP`,
-    `a|Actin binds {{myosin}} with {{ATP}}`,
+    cards_in("a", `{{Actin}} binds {{myosin}} with ATP`),
+    cards_in("a", `Actin binds {{myosin}} with {{ATP}}`),
   ).is_empty()
 }
 
 test "the phrases of each entry in a glossary are numbered apart" {
-  earlier = `a|Cycle :: first {{sleep}}, then {{waking}}`
-  later = `a|Cycle :: first {{waking}}, then {{sleep}}` + "\n" + `ion ::: a {{charged}} atom`
+  earlier = cards_in("a", `Cycle :: first {{sleep}}, then {{waking}}`)
+  later =
+    cards_in("a", "Cycle :: first \{\{waking}}, then \{\{sleep}}\nion ::: a \{\{charged}} atom")
   expect marked_answers(earlier, later) == ["first waking, then sleep", "sleep", "waking"]
 }

@@ -1,10 +1,5 @@
+import ./samples { draw }
 import ./writer { Content, Decoy, Piece, Style }
-
-fn draw(note: Str, file: Str = "cells.md") -> Drawn {
-  var drawn = Drawn {}
-  drawn.add_note(file, note)
-  drawn
-}
 
 fn Drawn.contexts(self) -> List<Text> { @cards.map(card => copy card.context) }
 

@@ -1,79 +1,99 @@
-import ./samples { deck_after, draw, listing }
+import ./samples { cards_in, deck_after, listing }
 
 test "a split retires the id with its earlier card, and gives the card a new id with no mark" {
-  var deck = deck_after(["a|p :: 1", "b|p :: 2"])
+  var deck = deck_after([cards_in("a", "p :: 1"), cards_in("b", "p :: 2")])
   expect deck.split(1) == 2
   expect listing(deck) == ["1 a p=1 retired", "2 b p=2"]
 }
 
 test "it undoes only the latest rewording, and brings back the mark that went with it" {
-  var deck = deck_after(["a|p :: 1", "a|p :: 2", "a|p :: 3"])
+  var deck = deck_after([cards_in("a", "p :: 1"), cards_in("a", "p :: 2"), cards_in("a", "p :: 3")])
   deck.mark_relearned([1])
   expect deck.split(1) == 2
   expect listing(deck) == ["1 a p=2 retired relearn", "2 a p=3"]
 }
 
 test "a new question is a rewording too" {
-  var deck = deck_after(["a|What makes ATP? :: 1", "a|What makes most ATP? :: 1"])
+  var deck =
+    deck_after([cards_in("a", "What makes ATP? :: 1"), cards_in("a", "What makes most ATP? :: 1")])
   expect deck.split(1) == 2
   expect listing(deck) == ["1 a What makes ATP?=1 retired", "2 a What makes most ATP?=1"]
 }
 
 test "a rewording can be undone after the card has moved, and been retired and restored" {
-  var deck = deck_after(["a|p :: 1", "a|p :: 2", "a|p :: 2", "b|p :: 2", "", "c|p :: 2"])
+  var deck = deck_after([
+    cards_in("a", "p :: 1"),
+    cards_in("a", "p :: 2"),
+    cards_in("a", "p :: 2"),
+    cards_in("b", "p :: 2"),
+    [],
+    cards_in("c", "p :: 2"),
+  ])
   expect deck.split(1) == 2
   expect listing(deck) == ["1 a p=1 retired", "2 c p=2"]
 }
 
 test "a move, a new kind or a restoring is nothing to undo" {
-  var deck = deck_after(["a|p :: 1", each("a|p :: 1", "b|p :: 1", "a|p ::: 1", ""), "a|p :: 1"])
+  var deck = deck_after([
+    cards_in("a", "p :: 1"),
+    each(cards_in("a", "p :: 1"), cards_in("b", "p :: 1"), cards_in("a", "p ::: 1"), []),
+    cards_in("a", "p :: 1"),
+  ])
   expect deck.split(1) fails CantCorrect { id: 1, obstacle: :nothing_to_undo }
 }
 
 test "a split id can be restored, but its step is used up" {
-  var deck = deck_after(["a|p :: 1", "a|p :: 2", "a|p :: 3"])
+  var deck = deck_after([cards_in("a", "p :: 1"), cards_in("a", "p :: 2"), cards_in("a", "p :: 3")])
   expect deck.split(1) == 2
   expect deck.split(1) fails CantCorrect { id: 1, obstacle: :retired }
-  deck = deck.updated(draw("a|p :: 3\np :: 2")).deck
+  deck = deck.updated(cards_in("a", "p :: 3\np :: 2")).deck
   expect listing(deck) == ["1 a p=2 relearn", "2 a p=3"]
   id = each(1, 2)
   expect deck.split(id) fails CantCorrect { obstacle: :nothing_to_undo, .. }
 }
 
 test "an id that's unknown or retired can't be split" {
-  var deck = deck_after(["a|p :: 1", "a|p :: 2", ""])
+  var deck = deck_after([cards_in("a", "p :: 1"), cards_in("a", "p :: 2"), []])
   expect deck.split(1) fails CantCorrect { id: 1, obstacle: :retired }
   expect deck.split(each(Int.min_value(), 0, 2, Int.max_value())) fails NoSuchCard { .. }
 }
 
 test "a join puts the new id's whole card under the old id, whatever its kind" {
-  later = "b|# H\nSee \{\{1}} here"
-  var deck = deck_after(["a|p :: 1", later])
+  later = cards_in("b", "# H\nSee \{\{1}} here")
+  var deck = deck_after([cards_in("a", "p :: 1"), later])
   deck.join(1, 2)
   expect listing(deck) == ["1 b See [...] here=1", "2 b See [...] here=1 retired into 1"]
-  expect deck.active_cards() == draw(later)
+  expect deck.active_cards() == later
 }
 
 test "it's marked just if either card was, or their answers differ" {
   old_was = each(0, 1)
   new_was = each(0, 1)
   answer = each(1, 2)
-  var deck =
-    deck_after(["a|p :: {old_was}", "a|p :: 1", "b|q :: {answer * new_was}", "b|q :: {answer}"])
+  var deck = deck_after([
+    cards_in("a", "p :: {old_was}"),
+    cards_in("a", "p :: 1"),
+    cards_in("b", "q :: {answer * new_was}"),
+    cards_in("b", "q :: {answer}"),
+  ])
   deck.join(1, 2)
   expect deck.entries[0].relearn == (old_was == 0 or new_was == 0 or answer == 2)
 }
 
 test "an id that was given up isn't restored, even for its exact wording and place" {
-  var deck = deck_after(["a|p :: 1", "b|q :: 2"])
+  var deck = deck_after([cards_in("a", "p :: 1"), cards_in("b", "q :: 2")])
   deck.join(1, 2)
   file = each("b", "c")
-  expect listing(deck.updated(draw("b|q :: 2|{file}|q :: 2")).deck)
+  expect listing(deck.updated(cards_in("b", "q :: 2") + cards_in(file, "q :: 2")).deck)
     == ["1 b q=2 relearn", "2 b q=2 retired into 1", "3 {file} q=2"]
 }
 
 test "nor can it be joined or split" {
-  var deck = deck_after(["a|p :: 1\nr :: 3", "b|q :: 2\ns :: 4", "b|q :: 5\ns :: 4"])
+  var deck = deck_after([
+    cards_in("a", "p :: 1\nr :: 3"),
+    cards_in("b", "q :: 2\ns :: 4"),
+    cards_in("b", "q :: 5\ns :: 4"),
+  ])
   deck.join(1, 3)
   expect deck.join(3, 4) fails CantCorrect { id: 3, obstacle: :given_up }
   expect deck.join(2, 3) fails CantCorrect { id: 3, obstacle: :given_up }
@@ -81,7 +101,7 @@ test "nor can it be joined or split" {
 }
 
 test "a join needs a retired id and then an active one" {
-  var deck = deck_after(["a|p :: 1\nr :: 3", "b|q :: 2"])
+  var deck = deck_after([cards_in("a", "p :: 1\nr :: 3"), cards_in("b", "q :: 2")])
   expect deck.join(3, each(1, 3, 4)) fails CantCorrect { id: 3, obstacle: :active }
   expect deck.join(1, 1) fails CantCorrect { id: 1, obstacle: :retired }
   expect deck.join(1, 2) fails CantCorrect { id: 2, obstacle: :retired }
@@ -90,7 +110,7 @@ test "a join needs a retired id and then an active one" {
 }
 
 test "a split undoes a join, but not the rewording before it, and gives back no id" {
-  var deck = deck_after(["a|p :: 0", "a|p :: 1", "b|q :: 2"])
+  var deck = deck_after([cards_in("a", "p :: 0"), cards_in("a", "p :: 1"), cards_in("b", "q :: 2")])
   deck.join(1, 2)
   expect deck.split(1) == 3
   expect listing(deck) == ["1 a p=1 retired relearn", "2 b q=2 retired into 1", "3 b q=2"]
@@ -99,34 +119,34 @@ test "a split undoes a join, but not the rewording before it, and gives back no 
 }
 
 test "a correction to one of two copies in the same place lasts" {
-  copies = "a|q :: 2\nq :: 2"
-  var joined = deck_after(["a|p :: 1", copies])
+  copies = cards_in("a", "q :: 2\nq :: 2")
+  var joined = deck_after([cards_in("a", "p :: 1"), copies])
   joined.join(1, each(2, 3))
-  expect joined.updated(draw(copies)).deck == joined
+  expect joined.updated(copies).deck == joined
 
-  var split = deck_after(["a|q :: 1", "a|q :: 2", copies])
+  var split = deck_after([cards_in("a", "q :: 1"), cards_in("a", "q :: 2"), copies])
   expect split.split(1) == 3
-  expect split.updated(draw(copies)).deck == split
+  expect split.updated(copies).deck == split
 }
 
 test "so it does if they're on the same line" {
-  var deck = deck_after(["a|p :: 1", "a|x ::: x"])
+  var deck = deck_after([cards_in("a", "p :: 1"), cards_in("a", "x ::: x")])
   deck.join(1, 3)
-  expect deck.updated(draw("a|x ::: x")).deck == deck
+  expect deck.updated(cards_in("a", "x ::: x")).deck == deck
 }
 
 test "and if something is then written above them" {
-  var deck = deck_after(["a|p :: 1", "a|q :: 2\nq :: 2"])
+  var deck = deck_after([cards_in("a", "p :: 1"), cards_in("a", "q :: 2\nq :: 2")])
   deck.join(1, 3)
-  later = deck.updated(draw("a|r :: 3\nq :: 2\nq :: 2")).deck
+  later = deck.updated(cards_in("a", "r :: 3\nq :: 2\nq :: 2")).deck
   active = later.entries.filter(entry => not entry.retired)
   expect active.map(entry => (entry.id, entry.card.line)) == [(1, 3), (2, 2), (4, 1)]
 }
 
 test "if one of them is deleted, the older id stays" {
-  var deck = deck_after(["a|p :: 2", "a|q :: 2\nq :: 2"])
+  var deck = deck_after([cards_in("a", "p :: 2"), cards_in("a", "q :: 2\nq :: 2")])
   deck.join(1, 3)
-  expect listing(deck.updated(draw("a|q :: 2")).deck)
+  expect listing(deck.updated(cards_in("a", "q :: 2")).deck)
     == ["1 a q=2", "2 a q=2 retired", "3 a q=2 retired into 1"]
 }
 
@@ -229,7 +249,9 @@ fn expect_same(deck: Deck, model: Model) {
 }
 
 test "any history of updates and corrections goes as the ticket says" (history: List<Action>) {
-  var deck = deck_after(["a|p :: 1\nq :: 1"]), model = Model {}, found = draw("a|p :: 2\np :: 2")
+  var deck = deck_after([cards_in("a", "p :: 1\nq :: 1")])
+  var model = Model {}
+  var found = cards_in("a", "p :: 2\np :: 2")
   model.follow_update(deck)
   deck = deck.updated(found).deck
   model.follow_update(deck)
@@ -237,7 +259,7 @@ test "any history of updates and corrections goes as the ticket says" (history: 
     match action {
       :update(a, b) => {
         texts = [a, b].map(lines => lines.map(line => line.text).join("\n\n"))
-        found = draw("a|{texts[0]}|b|{texts[1]}")
+        found = cards_in("a", texts[0]) + cards_in("b", texts[1])
         deck = deck.updated(found).deck
         model.follow_update(deck)
       }

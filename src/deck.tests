@@ -1,5 +1,5 @@
 import ./cards { Place }
-import ./samples { File, Jotting, card_of, deck_after, draw, listing }
+import ./samples { File, Jotting, card_of, cards_in, deck_after, listing }
 
 const saved = """
   \{
@@ -35,7 +35,7 @@ test "so does a deck with any text in it, and every kind of card" (
 ) {
   // The notes never give a card a blank side.
   found = later.filter(card => not card.question.is_empty() and not card.answer.is_empty())
-  deck = Deck().updated(earlier).deck.updated(found).deck
+  deck = deck_after([earlier, found])
   expect decode(deck.encode()) == deck
 }
 
@@ -51,47 +51,69 @@ test "what isn't a deck is refused" {
 }
 
 // Runs an update for each version of the notes, and shows the last deck.
-fn after(versions: [Str]) -> List<Text> { listing(deck_after(versions)) }
+fn after(versions: [List<Card>]) -> List<Text> { listing(deck_after(versions)) }
 
 test "a retired card's id isn't used again, unless the card comes back" {
-  expect after(["a|p :: 1", "", "a|q :: 2"]) == ["1 a p=1 retired", "2 a q=2"]
-  expect after(["a|p :: 1", "", "b|q :: 2\np :: 1"]) == ["1 b p=1", "2 b q=2"]
+  expect after([cards_in("a", "p :: 1"), [], cards_in("a", "q :: 2")])
+    == ["1 a p=1 retired", "2 a q=2"]
+  expect after([cards_in("a", "p :: 1"), [], cards_in("b", "q :: 2\np :: 1")])
+    == ["1 b p=1", "2 b q=2"]
 }
 
 test "a changed answer stays marked through later runs" {
-  expect after(["a|p :: 1", "a|p :: 2"]) == ["1 a p=2 relearn"]
-  expect after(["a|p :: 1", "a|p :: 2", "a|p :: 2", "", "b|p :: 2"]) == ["1 b p=2 relearn"]
+  expect after([cards_in("a", "p :: 1"), cards_in("a", "p :: 2")]) == ["1 a p=2 relearn"]
+  expect after([
+    cards_in("a", "p :: 1"),
+    cards_in("a", "p :: 2"),
+    cards_in("a", "p :: 2"),
+    [],
+    cards_in("b", "p :: 2"),
+  ]) == ["1 b p=2 relearn"]
 }
 
 test "cards that trade answers keep their wording's identity, and are both relearned" {
-  expect after(["a|p :: yes|b|p :: no", "a|p :: no|b|p :: yes"])
-    == ["1 b p=yes relearn", "2 a p=no relearn"]
+  expect after([
+    cards_in("a", "p :: yes") + cards_in("b", "p :: no"),
+    cards_in("a", "p :: no") + cards_in("b", "p :: yes"),
+  ]) == ["1 b p=yes relearn", "2 a p=no relearn"]
 }
 
 test "so they are if their note is renamed at the same time, or their headings are" {
-  expect after(["a|# X\np :: yes\n# Y\np :: no", "b|# X\np :: no\n# Y\np :: yes"])
-    == ["1 b p=yes relearn", "2 b p=no relearn"]
-  expect after(["a|# X\np :: yes|b|# Y\np :: no", "a|# V\np :: no|b|# W\np :: yes"])
-    == ["1 b p=yes relearn", "2 a p=no relearn"]
+  expect after([
+    cards_in("a", "# X\np :: yes\n# Y\np :: no"),
+    cards_in("b", "# X\np :: no\n# Y\np :: yes"),
+  ]) == ["1 b p=yes relearn", "2 b p=no relearn"]
+  expect after([
+    cards_in("a", "# X\np :: yes") + cards_in("b", "# Y\np :: no"),
+    cards_in("a", "# V\np :: no") + cards_in("b", "# W\np :: yes"),
+  ]) == ["1 b p=yes relearn", "2 a p=no relearn"]
 }
 
 test "or if just one question is tidied, so that it has the other's spelling" {
-  expect after(["a|p :: yes|b|P? :: no", "a|P? :: no|b|P? :: yes"])
-    == ["1 b P?=yes relearn", "2 a P?=no relearn"]
+  expect after([
+    cards_in("a", "p :: yes") + cards_in("b", "P? :: no"),
+    cards_in("a", "P? :: no") + cards_in("b", "P? :: yes"),
+  ]) == ["1 b P?=yes relearn", "2 a P?=no relearn"]
 }
 
 test "a card that moves and goes back to a retired answer is relearned" {
-  expect after(["a|p :: 5", "", "a|p :: 10", "b|p :: 5"]) == ["1 b p=5 relearn", "2 a p=10 retired"]
+  expect after([cards_in("a", "p :: 5"), [], cards_in("a", "p :: 10"), cards_in("b", "p :: 5")])
+    == ["1 b p=5 relearn", "2 a p=10 retired"]
 }
 
 test "copies of a card keep their ids and their marks when their notes move to another folder" {
-  expect after(["b|p :: no", "a|p :: yes|b|p :: yes", "x/a|p :: yes|x/b|p :: yes"])
-    == ["1 x/b p=yes relearn", "2 x/a p=yes"]
+  expect after([
+    cards_in("b", "p :: no"),
+    cards_in("a", "p :: yes") + cards_in("b", "p :: yes"),
+    cards_in("x/a", "p :: yes") + cards_in("x/b", "p :: yes"),
+  ]) == ["1 x/b p=yes relearn", "2 x/a p=yes"]
 }
 
 test "a card isn't relearned for its neighbor's sake" {
-  expect after(["a|p :: 1|b|p :: 2", "a|p :: 1\np :: 2"]) == ["1 a p=1", "2 a p=2"]
-  expect after(["a|p :: 1\np :: 2", "a|p :: 1"]) == ["1 a p=1", "2 a p=2 retired"]
+  expect after([cards_in("a", "p :: 1") + cards_in("b", "p :: 2"), cards_in("a", "p :: 1\np :: 2")])
+    == ["1 a p=1", "2 a p=2"]
+  expect after([cards_in("a", "p :: 1\np :: 2"), cards_in("a", "p :: 1")])
+    == ["1 a p=1", "2 a p=2 retired"]
 }
 
 fn copies(card: Card, among: [Card]) -> Int {
@@ -243,7 +265,8 @@ fn Layout.card(self, paper: Int, verdict: Verdict, refiling: Refiling = :nothing
   folder = if refiling is :move_folder { "done/2020" } else { "inbox" }
   file = if refiling is :rename_notes { "on {@file}" } else { @file }
   heading = if refiling is :retitle { "{@heading} again" } else { @heading }
-  draw("{folder}/{file}|{heading}\n\nRandomized? :: {verdict.name}".replace("N", "{paper}"))[0]
+  note = "{heading}\n\nRandomized? :: {verdict.name}".replace("N", "{paper}")
+  cards_in("{folder}/{file}".replace("N", "{paper}"), note)[0]
 }
 
 fn entry_of(deck: Deck, card: Card) -> Entry {
@@ -262,7 +285,7 @@ test "refiling the notes leaves each paper's card with its id, and marks none" (
   later = List.filled_by(4, paper => layout.card(paper, verdicts[paper], refiling))
 
   // The ids aren't in the order of the notes, unless she read the papers in that order.
-  was = Deck().updated(earlier[2 * first_read..]).deck.updated(earlier).deck
+  was = deck_after([earlier[2 * first_read..], earlier])
   now = was.updated(later).deck
   for paper, card in later {
     expect entry_of(now, card) == Entry { ..entry_of(was, earlier[paper]), card }

@@ -1,9 +1,10 @@
-import ./samples { deck_after, draw }
+import ./samples { cards_in, deck_after }
 
 test "the table has the active cards, with their safe context and their marks" {
-  deck = Deck()
-    .updated(draw("a.md|gone :: 1\n# On ATP\nFuel? :: ADP\nSay \"hi\", twice :: hi hi")).deck
-    .updated(draw("a.md|# On ATP\nFuel? :: ATP\nSay \"hi\", twice :: hi hi")).deck
+  deck = deck_after([
+    cards_in("a.md", "gone :: 1\n# On ATP\nFuel? :: ADP\nSay \"hi\", twice :: hi hi"),
+    cards_in("a.md", "# On ATP\nFuel? :: ATP\nSay \"hi\", twice :: hi hi"),
+  ])
   expect to_csv(deck).lines() == [
     "id,context,question,answer,relearn,source",
     "2,On [...],Fuel?,ATP,relearn,a.md:2",
@@ -21,7 +22,7 @@ test "any text reads back from the table, in its own cell" (found: List<Card>) {
 }
 
 test "the retired table says where each id was joined, even after a later join or split" {
-  var deck = deck_after(["a|p :: 1\nq :: 2", "b|r :: 3"])
+  var deck = deck_after([cards_in("a", "p :: 1\nq :: 2"), cards_in("b", "r :: 3")])
   deck.join(2, 3)
   deck.join(1, 2)
   expect deck.split(1) == 4

@@ -1,6 +1,6 @@
 import ./deck { Deck }
 import ./report
-import ./samples { draw, listing }
+import ./samples { cards_in, listing }
 import ./writer { FrontMatter }
 
 test "a file's name loses its folders, its last extension and its underscores" {
@@ -64,7 +64,7 @@ type Revision { front_matter: FrontMatter, lines: Lines? }
 
 // Updates the deck, and returns the report's totals.
 fn update(edit deck: Deck, notes: [Text]) -> Text {
-  updated = deck.updated(draw("a.md|{notes[0]}|b.md|{notes[1]}"))
+  updated = deck.updated(cards_in("a.md", notes[0]) + cards_in("b.md", notes[1]))
   before = replace(edit deck, updated.deck)
   report.describe(before, updated).last() else panic("a report ends with its totals")
 }

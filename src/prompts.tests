@@ -1,7 +1,7 @@
 // These tests swap answers while editing the notes, and look at what she's asked to study again.
 import unicode
 import ./deck { Deck }
-import ./samples { File, draw }
+import ./samples { File, cards_in, deck_after }
 
 // Each is much like the one beside it, so a guess by likeness would go by the answers.
 table Subject | words: Str {
@@ -37,7 +37,7 @@ fn Slot.card(self, tidying: Tidying, answer: Str) -> Card {
 
   // Hidden phrases with the same line would be in the same paragraph.
   above = "\n".repeat(1 + Int(@section) * Subject.all.size + Int(@subject))
-  draw("{@file.name}|{heading}{above}{text}")[0]
+  cards_in(@file.name, "{heading}{above}{text}")[0]
 }
 
 // A question that's asked twice in one place has no one answer there.
@@ -82,7 +82,7 @@ test "a tidied question keeps its id, and is marked just if its answer has chang
     cards[at].slot.card(cards[at].later, answer)
   })
 
-  now = Deck().updated(earlier).deck.updated(later.reversed()).deck
+  now = deck_after([earlier, later.reversed()])
   expect now.entries.map(entry => (entry.card, entry.relearn))
     == List.filled_by(cards.size, at => (later[at], cards[at].answer is :unknown))
 }
@@ -109,7 +109,7 @@ fn Asked.card(self, top: Top, are_items: Bool, answer: Answer) -> Card {
     note.add("\n{marker} {title.name}")
   }
 
-  draw("a|{note}\n    - Half-life? :: {answer.name}")[0]
+  cards_in("a", "{note}\n    - Half-life? :: {answer.name}")[0]
 }
 
 // It's a limit that a card can't be told from one that has all of its titles, and more above them.

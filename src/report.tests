@@ -1,17 +1,18 @@
 import ./cards { Card }
-import ./samples { Jotting, card_of, deck_after, draw }
+import ./samples { Jotting, card_of, cards_in, deck_after }
 
 // Runs an update for each version of the notes, and describes the last.
-fn last_report(versions: [Str]) -> List<Text> {
+fn last_report(versions: [List<Card>]) -> List<Text> {
   before = deck_after(versions[..versions.size - 1])
-  describe(before, before.updated(draw(versions[versions.size - 1])))
+  describe(before, before.updated(versions[versions.size - 1]))
 }
 
 test "each kind of change is listed and counted" {
   expect last_report([
-    "a|back :: 0",
-    "a|same :: 1\ngoes :: 2\nfixed :: 3\ngone :: 4\nboth :: 5",
-    "a|fresh :: 6\nsame :: 1\nfixed :: 7\nback :: 0|b|# H\ngoes :: 2\nboth :: 8",
+    cards_in("a", "back :: 0"),
+    cards_in("a", "same :: 1\ngoes :: 2\nfixed :: 3\ngone :: 4\nboth :: 5"),
+    cards_in("a", "fresh :: 6\nsame :: 1\nfixed :: 7\nback :: 0")
+      + cards_in("b", "# H\ngoes :: 2\nboth :: 8"),
   ])
     == [
       "restored #1 a:4: back",
@@ -33,19 +34,24 @@ test "each kind of change is listed and counted" {
 }
 
 test "a change is reported once" {
-  expect last_report(["a|p :: 1\nq :: 2", "a|p :: 3", "a|\n\np :: 3"])
-    == ["1 card: 0 new, 0 restored, 0 moved, 0 reworded, 0 retired; 1 to relearn"]
+  expect last_report([
+    cards_in("a", "p :: 1\nq :: 2"),
+    cards_in("a", "p :: 3"),
+    cards_in("a", "\n\np :: 3"),
+  ]) == ["1 card: 0 new, 0 restored, 0 moved, 0 reworded, 0 retired; 1 to relearn"]
 }
 
 test "it says why a card with the same answer is to be relearned" {
-  expect last_report(["a|p :: yes|b|p :: no", "b|p :: yes"])
-    .has("  relearn: yes (the same question had another answer)")
+  expect last_report([
+    cards_in("a", "p :: yes") + cards_in("b", "p :: no"),
+    cards_in("b", "p :: yes"),
+  ]).has("  relearn: yes (the same question had another answer)")
 }
 
 test "hidden phrases that trade places are both to be relearned" {
   expect last_report([
-    `eeg.md|Alpha is {{4-8 Hz}} and theta is {{8-12 Hz}}.`,
-    `eeg.md|Alpha is {{8-12 Hz}} and theta is {{4-8 Hz}}.`,
+    cards_in("eeg.md", `Alpha is {{4-8 Hz}} and theta is {{8-12 Hz}}.`),
+    cards_in("eeg.md", `Alpha is {{8-12 Hz}} and theta is {{4-8 Hz}}.`),
   ])
     == [
       "reworded #1 eeg.md:1: Alpha is 8-12 Hz and theta is [...].",
@@ -63,7 +69,7 @@ test "a phrase that keeps its number isn't, and nor is one whose item has gained
     + `- Spindles come in stage {{N2}}.`
   later = "- The order is \{\{encoding}}, then \{\{storage}}, then \{\{retrieval}}.\n"
     + `- {{Spindles}} come in sleep stage {{N2}}.`
-  expect last_report(["memory.md|{earlier}", "memory.md|{later}"]) == [
+  expect last_report([cards_in("memory.md", earlier), cards_in("memory.md", later)]) == [
     "reworded #1 memory.md:1: The order is [...], then storage, then retrieval.",
     "  old question: The order is [...], then retrieval, then storage.",
     "reworded #2 memory.md:1: The order is encoding, then storage, then [...].",
@@ -80,32 +86,38 @@ test "a phrase that keeps its number isn't, and nor is one whose item has gained
 }
 
 test "another blank is only given as the reason for a new mark that has no other" {
-  forward = `a|Alpha is {{slow}} and theta is {{fast}}.`
-  backward = `a|Alpha is {{fast}} and theta is {{slow}}.`
+  sentence = `Alpha is {{slow}} and theta is {{fast}}.`
+  forward = cards_in("a", sentence)
+  backward = cards_in("a", `Alpha is {{fast}} and theta is {{slow}}.`)
   expect last_report([backward, forward, backward]).all(line => not line.contains("relearn: "))
 
   // Two cards asked the question that "fast" now answers, so it takes the id of neither.
   others = "\n\nAlpha is [...] and theta is slow. :: x\nAlpha is [...] and theta is slow. :: y"
-  expect last_report([forward + others, backward]).filter(line => line.contains("relearn: ")) == [
+  reported = last_report([cards_in("a", sentence + others), backward])
+  expect reported.filter(line => line.contains("relearn: ")) == [
     "  relearn: slow (it fills another blank now)",
     "  relearn: fast (the same question had another answer)",
   ]
 }
 
+fn cards_in_all(notes: [(Str, Text)]) -> List<Card> {
+  notes.flat_map(((file, note)) => cards_in(file, note))
+}
+
 test "answers that are swapped while their questions are tidied are both to be relearned" {
-  earlier = [
-    "capitals.md|Capital of Slovakia :: Ljubljana\nCapital of Slovenia :: Bratislava",
-    "drugs.md|## Caffeine\nhalf life? :: 2 hours\n## Nicotine\nhalf life? :: 5 hours",
-    "eeg.md|- Alpha waves are \{\{4-8 Hz}}\n- Theta waves are \{\{8-12 Hz}}",
-    "sleep.md|- stage one lasts \{\{5 minutes}}\n- stage two lasts \{\{20 minutes}}",
-  ]
-  later = [
-    "capitals.md|Capital of Slovakia? :: Bratislava\nCapital of Slovenia? :: Ljubljana",
-    "drugs.md|## Caffeine\nHalf-life? :: 5 hours\n## Nicotine\nHalf-life? :: 2 hours",
-    "eeg.md|- Alpha waves are \{\{8-12 Hz}}.\n- Theta waves are \{\{4-8 Hz}}.",
-    "sleep.md|- Stage two lasts \{\{20 minutes}}.\n- Stage one lasts \{\{5 minutes}}.",
-  ]
-  expect last_report([earlier.join("|"), later.join("|")]) == [
+  earlier = cards_in_all([
+    ("capitals.md", "Capital of Slovakia :: Ljubljana\nCapital of Slovenia :: Bratislava"),
+    ("drugs.md", "## Caffeine\nhalf life? :: 2 hours\n## Nicotine\nhalf life? :: 5 hours"),
+    ("eeg.md", "- Alpha waves are \{\{4-8 Hz}}\n- Theta waves are \{\{8-12 Hz}}"),
+    ("sleep.md", "- stage one lasts \{\{5 minutes}}\n- stage two lasts \{\{20 minutes}}"),
+  ])
+  later = cards_in_all([
+    ("capitals.md", "Capital of Slovakia? :: Bratislava\nCapital of Slovenia? :: Ljubljana"),
+    ("drugs.md", "## Caffeine\nHalf-life? :: 5 hours\n## Nicotine\nHalf-life? :: 2 hours"),
+    ("eeg.md", "- Alpha waves are \{\{8-12 Hz}}.\n- Theta waves are \{\{4-8 Hz}}."),
+    ("sleep.md", "- Stage two lasts \{\{20 minutes}}.\n- Stage one lasts \{\{5 minutes}}."),
+  ])
+  expect last_report([earlier, later]) == [
     "reworded #1 capitals.md:1: Capital of Slovakia?",
     "  old question: Capital of Slovakia",
     "  old answer: Ljubljana",
@@ -139,19 +151,28 @@ test "answers that are swapped while their questions are tidied are both to be r
 }
 
 test "so are answers that are traded while a heading above both is renamed" {
-  earlier = [
-    "drugs.md|# Drugs\n## Caffeine\nHalf-life? :: 2 hours\n## Nicotine\nHalf-life? :: 5 hours",
-    "naps.md|# Naps\n## Study 1\n- Methods\n  - Sample size? :: 34\n"
-      + "## Study 2\n- Methods\n  - Sample size? :: 86",
-    "waves.md|# Waves\n## Alpha\nRange? :: 8-12 Hz\n## Theta\nRange? :: 4-8 Hz",
-  ]
-  later = [
-    "drugs.md|# Stimulants\n## Caffeine\nHalf-life? :: 5 hours\n## Nicotine\nHalf-life? :: 2 hours",
-    "naps.md|# Napping\n## Study 1\n- Methods\n  - Sample size? :: 86\n"
-      + "## Study 2\n- Methods\n  - Sample size? :: 34",
-    "waves.md|# Rhythms\n## Alpha\nRange? :: 8-12 Hz\n## Theta\nRange? :: 4-8 Hz",
-  ]
-  expect last_report([earlier.join("|"), later.join("|")]) == [
+  earlier = cards_in_all([
+    ("drugs.md", "# Drugs\n## Caffeine\nHalf-life? :: 2 hours\n## Nicotine\nHalf-life? :: 5 hours"),
+    (
+      "naps.md",
+      "# Naps\n## Study 1\n- Methods\n  - Sample size? :: 34\n"
+        + "## Study 2\n- Methods\n  - Sample size? :: 86",
+    ),
+    ("waves.md", "# Waves\n## Alpha\nRange? :: 8-12 Hz\n## Theta\nRange? :: 4-8 Hz"),
+  ])
+  later = cards_in_all([
+    (
+      "drugs.md",
+      "# Stimulants\n## Caffeine\nHalf-life? :: 5 hours\n## Nicotine\nHalf-life? :: 2 hours",
+    ),
+    (
+      "naps.md",
+      "# Napping\n## Study 1\n- Methods\n  - Sample size? :: 86\n"
+        + "## Study 2\n- Methods\n  - Sample size? :: 34",
+    ),
+    ("waves.md", "# Rhythms\n## Alpha\nRange? :: 8-12 Hz\n## Theta\nRange? :: 4-8 Hz"),
+  ])
+  expect last_report([earlier, later]) == [
     "moved #1 drugs.md:5: Half-life?",
     "  from: drugs.md > Drugs > Caffeine",
     "  to: drugs.md > Stimulants > Nicotine",

@@ -2,20 +2,19 @@
 import ./cards { Card, Drawn, Place }
 import ./deck { Deck }
 
-// Draws the cards from several notes, written as "a.md|its text|b.md|its text".
-pub fn draw(notes: Str) -> List<Card> {
+pub fn draw(note: Str, file: Str = "cells.md") -> Drawn {
   var drawn = Drawn {}
-  for note in notes.split('|').list().chunks(2) {
-    if note is [file, text] { drawn.add_note(file, text) }
-  }
-
-  drawn.cards
+  drawn.add_note(file, note)
+  drawn
 }
 
+// The cards of several notes are joined with +.
+pub fn cards_in(file: Str, note: Str) -> List<Card> { draw(note, file).cards }
+
 // Runs an update for each version of the notes.
-pub fn deck_after(versions: [Str]) -> Deck {
+pub fn deck_after(versions: [List<Card>]) -> Deck {
   var deck = Deck()
-  for notes in versions { deck = deck.updated(draw(notes)).deck }
+  for found in versions { deck = deck.updated(found).deck }
   deck
 }
 
