@@ -2,7 +2,7 @@
 import random
 import ./cards { Card }
 import ./deck { Deck }
-import ./samples { File, cards_in, deck_after }
+import ./samples { File, cards_in, deck_after, last_report }
 
 // Some begin alike, and some begin like the gap that stands in for them.
 table Phrase | text: Str {
@@ -154,4 +154,56 @@ test "the phrases of each entry in a glossary are numbered apart" {
   later =
     cards_in("a", "Cycle :: first \{\{waking}}, then \{\{sleep}}\nion ::: a \{\{charged}} atom")
   expect marked_answers(earlier, later) == ["first waking, then sleep", "sleep", "waking"]
+}
+
+test "hidden phrases that trade places are both to be relearned" {
+  expect last_report([
+    cards_in("eeg.md", `Alpha is {{4-8 Hz}} and theta is {{8-12 Hz}}.`),
+    cards_in("eeg.md", `Alpha is {{8-12 Hz}} and theta is {{4-8 Hz}}.`),
+  ])
+    == [
+      "reworded #1 eeg.md:1: Alpha is 8-12 Hz and theta is [...].",
+      "  old question: Alpha is [...] and theta is 8-12 Hz.",
+      "  relearn: 4-8 Hz (it fills another blank now)",
+      "reworded #2 eeg.md:1: Alpha is [...] and theta is 4-8 Hz.",
+      "  old question: Alpha is 4-8 Hz and theta is [...].",
+      "  relearn: 8-12 Hz (it fills another blank now)",
+      "2 cards: 0 new, 0 restored, 0 moved, 2 reworded, 0 retired; 2 to relearn",
+    ]
+}
+
+test "a phrase that keeps its number isn't, and nor is one whose item has gained a phrase" {
+  earlier = "- The order is \{\{encoding}}, then \{\{retrieval}}, then \{\{storage}}.\n"
+    + `- Spindles come in stage {{N2}}.`
+  later = "- The order is \{\{encoding}}, then \{\{storage}}, then \{\{retrieval}}.\n"
+    + `- {{Spindles}} come in sleep stage {{N2}}.`
+  expect last_report([cards_in("memory.md", earlier), cards_in("memory.md", later)]) == [
+    "reworded #1 memory.md:1: The order is [...], then storage, then retrieval.",
+    "  old question: The order is [...], then retrieval, then storage.",
+    "reworded #2 memory.md:1: The order is encoding, then storage, then [...].",
+    "  old question: The order is encoding, then [...], then storage.",
+    "  relearn: retrieval (it fills another blank now)",
+    "reworded #3 memory.md:1: The order is encoding, then [...], then retrieval.",
+    "  old question: The order is encoding, then retrieval, then [...].",
+    "  relearn: storage (it fills another blank now)",
+    "reworded #4 memory.md:2: Spindles come in sleep stage [...].",
+    "  old question: Spindles come in stage [...].",
+    "new #5 memory.md:2: [...] come in sleep stage N2.",
+    "5 cards: 1 new, 0 restored, 0 moved, 4 reworded, 0 retired; 2 to relearn",
+  ]
+}
+
+test "another blank is only given as the reason for a new mark that has no other" {
+  sentence = `Alpha is {{slow}} and theta is {{fast}}.`
+  forward = cards_in("a", sentence)
+  backward = cards_in("a", `Alpha is {{fast}} and theta is {{slow}}.`)
+  expect last_report([backward, forward, backward]).all(line => not line.contains("relearn: "))
+
+  // Two cards asked the question that "fast" now answers, so it takes the id of neither.
+  others = "\n\nAlpha is [...] and theta is slow. :: x\nAlpha is [...] and theta is slow. :: y"
+  reported = last_report([cards_in("a", sentence + others), backward])
+  expect reported.filter(line => line.contains("relearn: ")) == [
+    "  relearn: slow (it fills another blank now)",
+    "  relearn: fast (the same question had another answer)",
+  ]
 }

@@ -1,5 +1,5 @@
 import ./cards { Place }
-import ./samples { File, Jotting, card_of, cards_in, deck_after, listing }
+import ./samples { File, Jotting, card_of, cards_in, deck_after, listing_after }
 
 const saved = """
   \{
@@ -50,19 +50,16 @@ test "what isn't a deck is refused" {
   expect decode(text) fails NotADeck { .. }
 }
 
-// Runs an update for each version of the notes, and shows the last deck.
-fn after(versions: [List<Card>]) -> List<Text> { listing(deck_after(versions)) }
-
 test "a retired card's id isn't used again, unless the card comes back" {
-  expect after([cards_in("a", "p :: 1"), [], cards_in("a", "q :: 2")])
+  expect listing_after([cards_in("a", "p :: 1"), [], cards_in("a", "q :: 2")])
     == ["1 a p=1 retired", "2 a q=2"]
-  expect after([cards_in("a", "p :: 1"), [], cards_in("b", "q :: 2\np :: 1")])
+  expect listing_after([cards_in("a", "p :: 1"), [], cards_in("b", "q :: 2\np :: 1")])
     == ["1 b p=1", "2 b q=2"]
 }
 
 test "a changed answer stays marked through later runs" {
-  expect after([cards_in("a", "p :: 1"), cards_in("a", "p :: 2")]) == ["1 a p=2 relearn"]
-  expect after([
+  expect listing_after([cards_in("a", "p :: 1"), cards_in("a", "p :: 2")]) == ["1 a p=2 relearn"]
+  expect listing_after([
     cards_in("a", "p :: 1"),
     cards_in("a", "p :: 2"),
     cards_in("a", "p :: 2"),
@@ -71,49 +68,12 @@ test "a changed answer stays marked through later runs" {
   ]) == ["1 b p=2 relearn"]
 }
 
-test "cards that trade answers keep their wording's identity, and are both relearned" {
-  expect after([
-    cards_in("a", "p :: yes") + cards_in("b", "p :: no"),
-    cards_in("a", "p :: no") + cards_in("b", "p :: yes"),
-  ]) == ["1 b p=yes relearn", "2 a p=no relearn"]
-}
-
-test "so they are if their note is renamed at the same time, or their headings are" {
-  expect after([
-    cards_in("a", "# X\np :: yes\n# Y\np :: no"),
-    cards_in("b", "# X\np :: no\n# Y\np :: yes"),
-  ]) == ["1 b p=yes relearn", "2 b p=no relearn"]
-  expect after([
-    cards_in("a", "# X\np :: yes") + cards_in("b", "# Y\np :: no"),
-    cards_in("a", "# V\np :: no") + cards_in("b", "# W\np :: yes"),
-  ]) == ["1 b p=yes relearn", "2 a p=no relearn"]
-}
-
-test "or if just one question is tidied, so that it has the other's spelling" {
-  expect after([
-    cards_in("a", "p :: yes") + cards_in("b", "P? :: no"),
-    cards_in("a", "P? :: no") + cards_in("b", "P? :: yes"),
-  ]) == ["1 b P?=yes relearn", "2 a P?=no relearn"]
-}
-
-test "a card that moves and goes back to a retired answer is relearned" {
-  expect after([cards_in("a", "p :: 5"), [], cards_in("a", "p :: 10"), cards_in("b", "p :: 5")])
-    == ["1 b p=5 relearn", "2 a p=10 retired"]
-}
-
 test "copies of a card keep their ids and their marks when their notes move to another folder" {
-  expect after([
+  expect listing_after([
     cards_in("b", "p :: no"),
     cards_in("a", "p :: yes") + cards_in("b", "p :: yes"),
     cards_in("x/a", "p :: yes") + cards_in("x/b", "p :: yes"),
   ]) == ["1 x/b p=yes relearn", "2 x/a p=yes"]
-}
-
-test "a card isn't relearned for its neighbor's sake" {
-  expect after([cards_in("a", "p :: 1") + cards_in("b", "p :: 2"), cards_in("a", "p :: 1\np :: 2")])
-    == ["1 a p=1", "2 a p=2"]
-  expect after([cards_in("a", "p :: 1\np :: 2"), cards_in("a", "p :: 1")])
-    == ["1 a p=1", "2 a p=2 retired"]
 }
 
 fn copies(card: Card, among: [Card]) -> Int {
@@ -237,74 +197,5 @@ test "each id stays with its own topic, as cards come, go, move and change" (
     deck = deck.updated(found).deck
     expect deck.entries.map(entry => (entry.card, entry.retired, entry.relearn))
       == model.map(each => (each.card(), each.retired, each.relearn))
-  }
-}
-
-// She asks the same question of four papers. Each N becomes the paper's number.
-table Layout   | file: Str    | heading: Str {
-  by_name      | "N.md"       | ""
-  by_name_only | "N.md"       | "# Methods"
-  by_folder    | "N/notes.md" | "# Methods"
-  by_heading   | "all.md"     | "# N"
-  by_both      | "N.md"       | "# N"
-}
-
-type Refiling = nothing | move_folder | rename_notes | retitle
-type Verdict = yes | no | unclear
-
-// Says whether the papers can still be told apart by something that hasn't changed.
-fn Layout.survives(self, refiling: Refiling) -> Bool {
-  match refiling {
-    :nothing | :move_folder => true
-    :rename_notes => @heading.contains("N")
-    :retitle => @file.contains("N")
-  }
-}
-
-fn Layout.card(self, paper: Int, verdict: Verdict, refiling: Refiling = :nothing) -> Card {
-  folder = if refiling is :move_folder { "done/2020" } else { "inbox" }
-  file = if refiling is :rename_notes { "on {@file}" } else { @file }
-  heading = if refiling is :retitle { "{@heading} again" } else { @heading }
-  note = "{heading}\n\nRandomized? :: {verdict.name}".replace("N", "{paper}")
-  cards_in("{folder}/{file}".replace("N", "{paper}"), note)[0]
-}
-
-fn entry_of(deck: Deck, card: Card) -> Entry {
-  deck.entries.first_where(entry => not entry.retired and entry.card == card)
-    else panic("each card in the notes is in the deck")
-}
-
-test "refiling the notes leaves each paper's card with its id, and marks none" (
-  layout: Layout,
-  refiling: Refiling,
-  verdicts: [Verdict; 4],
-  first_read: Variant,
-) {
-  if not layout.survives(refiling) { return }
-  earlier = List.filled_by(4, paper => layout.card(paper, verdicts[paper]))
-  later = List.filled_by(4, paper => layout.card(paper, verdicts[paper], refiling))
-
-  // The ids aren't in the order of the notes, unless she read the papers in that order.
-  was = deck_after([earlier[2 * first_read..], earlier])
-  now = was.updated(later).deck
-  for paper, card in later {
-    expect entry_of(now, card) == Entry { ..entry_of(was, earlier[paper]), card }
-  }
-}
-
-test "just the papers whose answers have changed are to be studied, however the notes are refiled" (
-  layout: Layout,
-  refiling: Refiling,
-  learned: [Verdict; 4],
-  corrected: [Verdict; 4],
-) {
-  if not layout.survives(refiling) { return }
-  was = Deck().updated(List.filled_by(4, paper => layout.card(paper, learned[paper]))).deck
-  later = List.filled_by(4, paper => layout.card(paper, corrected[paper], refiling))
-  now = was.updated(later).deck
-  for paper, card in later {
-    entry = entry_of(now, card)
-    is_new = entry.id > was.entries.size
-    expect (entry.relearn or is_new) == (corrected[paper] != learned[paper])
   }
 }

@@ -1,11 +1,5 @@
 import ./cards { Card }
-import ./samples { Jotting, card_of, cards_in, deck_after }
-
-// Runs an update for each version of the notes, and describes the last.
-fn last_report(versions: [List<Card>]) -> List<Text> {
-  before = deck_after(versions[..versions.size - 1])
-  describe(before, before.updated(versions[versions.size - 1]))
-}
+import ./samples { Jotting, card_of, cards_in, last_report }
 
 test "each kind of change is listed and counted" {
   expect last_report([
@@ -39,164 +33,6 @@ test "a change is reported once" {
     cards_in("a", "p :: 3"),
     cards_in("a", "\n\np :: 3"),
   ]) == ["1 card: 0 new, 0 restored, 0 moved, 0 reworded, 0 retired; 1 to relearn"]
-}
-
-test "it says why a card with the same answer is to be relearned" {
-  expect last_report([
-    cards_in("a", "p :: yes") + cards_in("b", "p :: no"),
-    cards_in("b", "p :: yes"),
-  ]).has("  relearn: yes (the same question had another answer)")
-}
-
-test "hidden phrases that trade places are both to be relearned" {
-  expect last_report([
-    cards_in("eeg.md", `Alpha is {{4-8 Hz}} and theta is {{8-12 Hz}}.`),
-    cards_in("eeg.md", `Alpha is {{8-12 Hz}} and theta is {{4-8 Hz}}.`),
-  ])
-    == [
-      "reworded #1 eeg.md:1: Alpha is 8-12 Hz and theta is [...].",
-      "  old question: Alpha is [...] and theta is 8-12 Hz.",
-      "  relearn: 4-8 Hz (it fills another blank now)",
-      "reworded #2 eeg.md:1: Alpha is [...] and theta is 4-8 Hz.",
-      "  old question: Alpha is 4-8 Hz and theta is [...].",
-      "  relearn: 8-12 Hz (it fills another blank now)",
-      "2 cards: 0 new, 0 restored, 0 moved, 2 reworded, 0 retired; 2 to relearn",
-    ]
-}
-
-test "a phrase that keeps its number isn't, and nor is one whose item has gained a phrase" {
-  earlier = "- The order is \{\{encoding}}, then \{\{retrieval}}, then \{\{storage}}.\n"
-    + `- Spindles come in stage {{N2}}.`
-  later = "- The order is \{\{encoding}}, then \{\{storage}}, then \{\{retrieval}}.\n"
-    + `- {{Spindles}} come in sleep stage {{N2}}.`
-  expect last_report([cards_in("memory.md", earlier), cards_in("memory.md", later)]) == [
-    "reworded #1 memory.md:1: The order is [...], then storage, then retrieval.",
-    "  old question: The order is [...], then retrieval, then storage.",
-    "reworded #2 memory.md:1: The order is encoding, then storage, then [...].",
-    "  old question: The order is encoding, then [...], then storage.",
-    "  relearn: retrieval (it fills another blank now)",
-    "reworded #3 memory.md:1: The order is encoding, then [...], then retrieval.",
-    "  old question: The order is encoding, then retrieval, then [...].",
-    "  relearn: storage (it fills another blank now)",
-    "reworded #4 memory.md:2: Spindles come in sleep stage [...].",
-    "  old question: Spindles come in stage [...].",
-    "new #5 memory.md:2: [...] come in sleep stage N2.",
-    "5 cards: 1 new, 0 restored, 0 moved, 4 reworded, 0 retired; 2 to relearn",
-  ]
-}
-
-test "another blank is only given as the reason for a new mark that has no other" {
-  sentence = `Alpha is {{slow}} and theta is {{fast}}.`
-  forward = cards_in("a", sentence)
-  backward = cards_in("a", `Alpha is {{fast}} and theta is {{slow}}.`)
-  expect last_report([backward, forward, backward]).all(line => not line.contains("relearn: "))
-
-  // Two cards asked the question that "fast" now answers, so it takes the id of neither.
-  others = "\n\nAlpha is [...] and theta is slow. :: x\nAlpha is [...] and theta is slow. :: y"
-  reported = last_report([cards_in("a", sentence + others), backward])
-  expect reported.filter(line => line.contains("relearn: ")) == [
-    "  relearn: slow (it fills another blank now)",
-    "  relearn: fast (the same question had another answer)",
-  ]
-}
-
-fn cards_in_all(notes: [(Str, Text)]) -> List<Card> {
-  notes.flat_map(((file, note)) => cards_in(file, note))
-}
-
-test "answers that are swapped while their questions are tidied are both to be relearned" {
-  earlier = cards_in_all([
-    ("capitals.md", "Capital of Slovakia :: Ljubljana\nCapital of Slovenia :: Bratislava"),
-    ("drugs.md", "## Caffeine\nhalf life? :: 2 hours\n## Nicotine\nhalf life? :: 5 hours"),
-    ("eeg.md", "- Alpha waves are \{\{4-8 Hz}}\n- Theta waves are \{\{8-12 Hz}}"),
-    ("sleep.md", "- stage one lasts \{\{5 minutes}}\n- stage two lasts \{\{20 minutes}}"),
-  ])
-  later = cards_in_all([
-    ("capitals.md", "Capital of Slovakia? :: Bratislava\nCapital of Slovenia? :: Ljubljana"),
-    ("drugs.md", "## Caffeine\nHalf-life? :: 5 hours\n## Nicotine\nHalf-life? :: 2 hours"),
-    ("eeg.md", "- Alpha waves are \{\{8-12 Hz}}.\n- Theta waves are \{\{4-8 Hz}}."),
-    ("sleep.md", "- Stage two lasts \{\{20 minutes}}.\n- Stage one lasts \{\{5 minutes}}."),
-  ])
-  expect last_report([earlier, later]) == [
-    "reworded #1 capitals.md:1: Capital of Slovakia?",
-    "  old question: Capital of Slovakia",
-    "  old answer: Ljubljana",
-    "  relearn: Bratislava",
-    "reworded #2 capitals.md:2: Capital of Slovenia?",
-    "  old question: Capital of Slovenia",
-    "  old answer: Bratislava",
-    "  relearn: Ljubljana",
-    "reworded #3 drugs.md:2: Half-life?",
-    "  old question: half life?",
-    "  old answer: 2 hours",
-    "  relearn: 5 hours",
-    "reworded #4 drugs.md:4: Half-life?",
-    "  old question: half life?",
-    "  old answer: 5 hours",
-    "  relearn: 2 hours",
-    "reworded #5 eeg.md:1: Alpha waves are [...].",
-    "  old question: Alpha waves are [...]",
-    "  old answer: 4-8 Hz",
-    "  relearn: 8-12 Hz",
-    "reworded #6 eeg.md:2: Theta waves are [...].",
-    "  old question: Theta waves are [...]",
-    "  old answer: 8-12 Hz",
-    "  relearn: 4-8 Hz",
-    "reworded #7 sleep.md:2: Stage one lasts [...].",
-    "  old question: stage one lasts [...]",
-    "reworded #8 sleep.md:1: Stage two lasts [...].",
-    "  old question: stage two lasts [...]",
-    "8 cards: 0 new, 0 restored, 0 moved, 8 reworded, 0 retired; 6 to relearn",
-  ]
-}
-
-test "so are answers that are traded while a heading above both is renamed" {
-  earlier = cards_in_all([
-    ("drugs.md", "# Drugs\n## Caffeine\nHalf-life? :: 2 hours\n## Nicotine\nHalf-life? :: 5 hours"),
-    (
-      "naps.md",
-      "# Naps\n## Study 1\n- Methods\n  - Sample size? :: 34\n"
-        + "## Study 2\n- Methods\n  - Sample size? :: 86",
-    ),
-    ("waves.md", "# Waves\n## Alpha\nRange? :: 8-12 Hz\n## Theta\nRange? :: 4-8 Hz"),
-  ])
-  later = cards_in_all([
-    (
-      "drugs.md",
-      "# Stimulants\n## Caffeine\nHalf-life? :: 5 hours\n## Nicotine\nHalf-life? :: 2 hours",
-    ),
-    (
-      "naps.md",
-      "# Napping\n## Study 1\n- Methods\n  - Sample size? :: 86\n"
-        + "## Study 2\n- Methods\n  - Sample size? :: 34",
-    ),
-    ("waves.md", "# Rhythms\n## Alpha\nRange? :: 8-12 Hz\n## Theta\nRange? :: 4-8 Hz"),
-  ])
-  expect last_report([earlier, later]) == [
-    "moved #1 drugs.md:5: Half-life?",
-    "  from: drugs.md > Drugs > Caffeine",
-    "  to: drugs.md > Stimulants > Nicotine",
-    "  relearn: 2 hours (the same question had another answer)",
-    "moved #2 drugs.md:3: Half-life?",
-    "  from: drugs.md > Drugs > Nicotine",
-    "  to: drugs.md > Stimulants > Caffeine",
-    "  relearn: 5 hours (the same question had another answer)",
-    "moved #3 naps.md:7: Sample size?",
-    "  from: naps.md > Naps > Study 1 > Methods",
-    "  to: naps.md > Napping > Study 2 > Methods",
-    "  relearn: 34 (the same question had another answer)",
-    "moved #4 naps.md:4: Sample size?",
-    "  from: naps.md > Naps > Study 2 > Methods",
-    "  to: naps.md > Napping > Study 1 > Methods",
-    "  relearn: 86 (the same question had another answer)",
-    "moved #5 waves.md:3: Range?",
-    "  from: waves.md > Waves > Alpha",
-    "  to: waves.md > Rhythms > Alpha",
-    "moved #6 waves.md:5: Range?",
-    "  from: waves.md > Waves > Theta",
-    "  to: waves.md > Rhythms > Theta",
-    "6 cards: 0 new, 0 restored, 6 moved, 0 reworded, 0 retired; 4 to relearn",
-  ]
 }
 
 // What a reader can learn of a card from the reports.

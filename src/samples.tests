@@ -1,6 +1,7 @@
 // Helpers for tests that start from notes or from cards.
 import ./cards { Card, Drawn, Place }
 import ./deck { Deck }
+import ./report
 
 pub fn draw(note: Str, file: Str = "cells.md") -> Drawn {
   var drawn = Drawn {}
@@ -25,6 +26,14 @@ pub fn listing(deck: Deck) -> List<Text> {
     joined = entry.joined.map(id => " into {id}") else ""
     "{entry.id} {entry.card.place.file} {entry.card.question}={entry.card.answer}{flags}{joined}"
   })
+}
+
+pub fn listing_after(versions: [List<Card>]) -> List<Text> { listing(deck_after(versions)) }
+
+// Runs an update for each version of the notes, and describes the last.
+pub fn last_report(versions: [List<Card>]) -> List<Text> {
+  before = deck_after(versions[..versions.size - 1])
+  report.describe(before, before.updated(versions[versions.size - 1]))
 }
 
 // With so few words, cards often collide. The longer ones are alike enough to pass for rewordings.
