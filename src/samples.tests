@@ -1,12 +1,32 @@
 // Helpers for tests that start from notes or from cards.
 import ./cards { Card, Drawn, Place }
 import ./deck { Deck }
+import ./outline
 import ./report
 
 pub fn draw(note: Str, file: Str = "cells.md") -> Drawn {
   var drawn = Drawn {}
   drawn.add_note(file, note)
   drawn
+}
+
+// Shows each card as its line, its question and its answer.
+pub fn sides(drawn: Drawn) -> List<Text> {
+  drawn.cards.map(card => "{card.line} {card.question} = {card.answer}")
+}
+
+// Shows each block as its line, its ancestors and its text.
+pub fn sketch(note: Str) -> List<Text> {
+  blocks = outline.parse(note).blocks
+  blocks.map(block => {
+    var path = copy block.text, parent = block.parent
+    while parent is some(at) {
+      path = "{blocks[at].text}/{path}"
+      parent = blocks[at].parent
+    }
+
+    "{block.line} {path}"
+  })
 }
 
 // The cards of several notes are joined with +.

@@ -231,3 +231,22 @@ fn Writer.add_block(edit self, marker: Str, content: Content, wrap: Wrap?) -> Te
 
   content.title.replace("N", number)
 }
+
+// What a block may be inside, with what begins its first line and each later one.
+pub table Container | opener: Str | margin: Str {
+  bullet            | "- "        | "  "
+  numbered          | "1. "       | "   "
+  ticked            | "* [x] "    | "  "
+  quote             | "> "        | "> "
+}
+
+pub type Nesting = List<Container> where it.size <= 4
+
+// Later lines may begin below a checkbox, or past it.
+pub fn nested(nesting: [Container], text: Str, is_past_checkbox: Bool) -> Text {
+  opener = nesting.map(container => container.opener).join("")
+  margin = nesting
+    .map(each => each.margin.pad_end(if is_past_checkbox { each.opener.size } else { 0 }))
+    .join("")
+  opener + text.replace("\n", "\n{margin}")
+}
