@@ -135,7 +135,7 @@ fn marked_answers(earlier: List<Card>, later: List<Card>) -> List<Text> {
   now.entries.filter(entry => entry.relearn).map(entry => entry.card.answer)
 }
 
-test "a sentence that's only turned around is marked too" {
+test "the phrases of a sentence that's only turned around are marked" {
   expect marked_answers(
     cards_in("a", `{{Actin}} binds {{myosin}} in muscle`),
     cards_in("a", `In muscle, {{myosin}} binds {{Actin}}`),
@@ -172,7 +172,7 @@ test "hidden phrases that trade places are both to be relearned" {
     ]
 }
 
-test "a phrase that keeps its number isn't, and nor is one whose item has gained a phrase" {
+test "a phrase isn't marked if it keeps its number, or if its item has gained a phrase" {
   earlier = "- The order is \{\{encoding}}, then \{\{retrieval}}, then \{\{storage}}.\n"
     + `- Spindles come in stage {{N2}}.`
   later = "- The order is \{\{encoding}}, then \{\{storage}}, then \{\{retrieval}}.\n"

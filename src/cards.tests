@@ -26,7 +26,7 @@ test "each card's context hides that card's own answer" {
   ]
 }
 
-test "it hides the answer's core too, and the card's wording is kept whole" {
+test "a card's context hides its answer's core, and its wording is kept whole" {
   note = "# Hippocampus and sleep\nDamage to \{\{the hippocampus (both sides)}} causes amnesia."
   expect draw(note).cards.map(card => "{card.context}: {card.question} {card.answer}")
     == ["[...] and sleep: Damage to [...] causes amnesia. the hippocampus (both sides)"]
@@ -68,7 +68,7 @@ test "a title is only read from front matter" {
   expect draw("{top}\n\np :: 1").contexts() == ["cells"]
 }
 
-test "a title is masked too, and the file's name doesn't take its place" {
+test "a note's title is masked, and the file's name doesn't take its place" {
   expect draw("---\ntitle: REM sleep\n---\np :: rem\nq :: REM sleep.").contexts()
     == ["[...] sleep", ""]
 }

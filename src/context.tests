@@ -10,7 +10,7 @@ test "words that show the answer are masked, and a title that shows nothing else
   expect safe_context(["Introduction to ions"], "ion") == "[...] to [...]"
 }
 
-test "another spelling gives the answer away too" {
+test "another spelling of the answer gives it away" {
   (title, answer) = each(
     ("On SCHRÖDINGER", "Schrodinger"),
     ("On Straße", "STRASSE"),
@@ -55,7 +55,7 @@ test "math gives away what it displays" {
   expect safe_context([title], answer) == "The [...]"
 }
 
-test "nor do quotation marks, or another language's punctuation, hide an answer" {
+test "an answer is masked despite quotation marks, or another language's punctuation" {
   (title, answer) = each(
     ("On the “dark” reactions", `the "dark" reactions`),
     ("On the 'dark' reactions", "the ‘dark’ reactions"),
@@ -68,7 +68,7 @@ test "nor do quotation marks, or another language's punctuation, hide an answer"
   expect safe_context([title], answer) == "On [...]"
 }
 
-test "the answer isn't in a link's address either, since the context may be shown as plain text" {
+test "an answer in a link's address is masked, since the context may be shown as plain text" {
   expect safe_context(["See [this](hippocampus.md)"], "==Hippocampus==") == "See [...]"
 }
 
@@ -100,7 +100,7 @@ test "an answer is given away without its article, citations, hashtags and remar
   expect safe_context(["Memory", "Hippocampus and sleep"], answer) == "Memory > [...] and sleep"
 }
 
-test "the whole answer is still masked as one" {
+test "an answer's article is masked along with its core" {
   expect safe_context(["The hippocampus and sleep"], "The hippocampus") == "[...] and sleep"
 }
 
@@ -109,7 +109,7 @@ test "another answer's core masks nothing" {
     == "Memory > Hippocampus and sleep"
 }
 
-test "an underscore between two words is a space too, in the answer and in the context" {
+test "an underscore between two words is read as a space, in the answer and in the context" {
   (title, answer) = each(
     ("read csv", "`read_csv`"),
     ("read csv", `read\_csv`),
@@ -130,7 +130,7 @@ test "an underscore between two words is a space too, in the answer and in the c
   expect safe_context(["Using {title} well"], answer) == "Using [...] well"
 }
 
-test "it's still nothing as well, and masks all that it did" {
+test "an answer is masked where it shows once underscores are ignored" {
   (title, answer) = each(
     ("readcsv", "read_csv"),
     ("read_csv", "readcsv"),
@@ -141,7 +141,7 @@ test "it's still nothing as well, and masks all that it did" {
   expect safe_context(["Using {title} well"], answer) == "Using [...] well"
 }
 
-test "one word of such an answer masks nothing, and nor does a subscript" {
+test "one word of an answer with underscores masks nothing, and nor does a subscript" {
   expect safe_context(["Read a csv", "to_csv"], "read_csv") == "Read a csv > to_csv"
   expect safe_context(["Infinite sums"], "$a_n$") == "Infinite sums"
 }

@@ -37,6 +37,6 @@ test "an answer has no other core if it only seems to have an article or an asid
   expect cores_of(answer).is_empty()
 }
 
-test "nor if nothing is left" {
+test "an answer has no core if nothing is left without its article and its asides" {
   expect cores_of(each("The", "a", "A (adenine)", "The [@a].")).is_empty()
 }

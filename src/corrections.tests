@@ -6,14 +6,14 @@ test "a split retires the id with its earlier card, and gives the card a new id 
   expect listing(deck) == ["1 a p=1 retired", "2 b p=2"]
 }
 
-test "it undoes only the latest rewording, and brings back the mark that went with it" {
+test "a split undoes only the latest rewording, and brings back the mark that went with it" {
   var deck = deck_after([cards_in("a", "p :: 1"), cards_in("a", "p :: 2"), cards_in("a", "p :: 3")])
   deck.mark_relearned([1])
   expect deck.split(1) == 2
   expect listing(deck) == ["1 a p=2 retired relearn", "2 a p=3"]
 }
 
-test "a new question is a rewording too" {
+test "a split undoes a rewording of the question alone" {
   var deck =
     deck_after([cards_in("a", "What makes ATP? :: 1"), cards_in("a", "What makes most ATP? :: 1")])
   expect deck.split(1) == 2
@@ -66,7 +66,7 @@ test "a join puts the new id's whole card under the old id, whatever its kind" {
   expect deck.active_cards() == later
 }
 
-test "it's marked just if either card was, or their answers differ" {
+test "a joined card is marked just if either card was, or their answers differ" {
   old_was = each(0, 1)
   new_was = each(0, 1)
   answer = each(1, 2)
@@ -88,7 +88,7 @@ test "an id that was given up isn't restored, even for its exact wording and pla
     == ["1 b q=2 relearn", "2 b q=2 retired into 1", "3 {file} q=2"]
 }
 
-test "nor can it be joined or split" {
+test "an id that was given up can't be joined or split" {
   var deck = deck_after([
     cards_in("a", "p :: 1\nr :: 3"),
     cards_in("b", "q :: 2\ns :: 4"),
@@ -129,13 +129,13 @@ test "a correction to one of two copies in the same place lasts" {
   expect split.updated(copies).deck == split
 }
 
-test "so it does if they're on the same line" {
+test "a correction to one of two copies on the same line lasts" {
   var deck = deck_after([cards_in("a", "p :: 1"), cards_in("a", "x ::: x")])
   deck.join(1, 3)
   expect deck.updated(cards_in("a", "x ::: x")).deck == deck
 }
 
-test "and if something is then written above them" {
+test "a correction to one of two copies lasts when something is written above them" {
   var deck = deck_after([cards_in("a", "p :: 1"), cards_in("a", "q :: 2\nq :: 2")])
   deck.join(1, 3)
   later = deck.updated(cards_in("a", "r :: 3\nq :: 2\nq :: 2")).deck
@@ -143,7 +143,7 @@ test "and if something is then written above them" {
   expect active.map(entry => (entry.id, entry.card.line)) == [(1, 3), (2, 2), (4, 1)]
 }
 
-test "if one of them is deleted, the older id stays" {
+test "if one of two copies is deleted after a correction, the older id stays" {
   var deck = deck_after([cards_in("a", "p :: 2"), cards_in("a", "q :: 2\nq :: 2")])
   deck.join(1, 3)
   expect listing(deck.updated(cards_in("a", "q :: 2")).deck)
@@ -173,7 +173,7 @@ type Action =
   | split_any(Pick)
   | relearned(Pick)
 
-// One id, as the ticket describes it.
+// One id, as "Correcting a wrong guess" in README.md describes it.
 type State = active | retired | given_up(Int)
 type Held { state: State, card: Card, mark: Bool, step: (Card, Bool)? = none }
 type Model { ids: Map<Int, Held> = Map() }
@@ -248,7 +248,9 @@ fn expect_same(deck: Deck, model: Model) {
   }
 }
 
-test "any history of updates and corrections goes as the ticket says" (history: List<Action>) {
+test "any history of updates and corrections agrees with a plain model of the ids" (
+  history: List<Action>,
+) {
   var deck = deck_after([cards_in("a", "p :: 1\nq :: 1")])
   var model = Model {}
   var found = cards_in("a", "p :: 2\np :: 2")

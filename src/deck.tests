@@ -29,7 +29,7 @@ const saved = """
 
 test "a saved deck reads back the same" { expect decode(saved).encode() == saved.bytes }
 
-test "so does a deck with any text in it, and every kind of card" (
+test "a deck with any text and every kind of card reads back the same" (
   earlier: List<Card>,
   later: List<Card>,
 ) {

@@ -30,7 +30,7 @@ test "the retired table says where each id was joined, even after a later join o
     == ["id,question,answer,source,joined", "1,p,1,a:1,", "2,r,3,b:1,1", "3,r,3,b:1,2"]
 }
 
-test "any text reads back from that table too" (found: List<Card>) {
+test "any text reads back from the table of retired cards" (found: List<Card>) {
   deck = Deck().updated(found).deck
   expect retired_to_csv(deck) == "id,question,answer,source,joined\n"
   rows = csv.rows(retired_to_csv(deck.updated([]).deck), ',')

@@ -58,7 +58,7 @@ test "a question that stays in its place keeps its identity with a new answer" {
   ) == [1]
 }
 
-test "so does one that's only tidied, once the exact matches are made" {
+test "a question that's only tidied in its place keeps its identity, after the exact matches" {
   expect ids(
     cards_in("a", "p :: no") + cards_in("b", "p :: yes"),
     cards_in("a", "P? :: yes") + cards_in("b", "P? :: no"),
@@ -195,7 +195,7 @@ test "a mass edit is followed when there are too many cards to compare them all"
   expect ids(cards_in("a", earlier), cards_in("b", later)) == List.filled_by(500, at => 500 - at)
 }
 
-test "so is an edit to a paragraph with that many hidden phrases" {
+test "an edit is followed in a paragraph with too many hidden phrases to compare them all" {
   paragraph = List.filled_by(250, at => "\{\{{at}}}").join(" ")
   expect ids(cards_in("a", paragraph), cards_in("a", "Count: {paragraph}"))
     == List.filled_by(250, at => at + 1)

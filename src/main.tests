@@ -122,7 +122,7 @@ test "a mistaken mark gets a warning, and the rest is still drawn" with scenario
   })
 }
 
-test "so does a hidden phrase that's lost between dollar signs" with scenarios {
+test "a hidden phrase that's lost between dollar signs gets a warning" with scenarios {
   with_notes(() => {
     lost = `- Paying $20 raised {{effort}} ($p < .05$).`
     kept = `- Paying \$5 raised {{speed}} ($p < .01$).`
@@ -135,7 +135,7 @@ test "so does a hidden phrase that's lost between dollar signs" with scenarios {
   })
 }
 
-test "and so do colons" with scenarios {
+test "colons that are lost between dollar signs get a warning" with scenarios {
   with_notes(() => {
     write_file("notes/cells.md", "Cost per scan in US$? :: 500$\n")
     expect run_command(update_command) == CommandResult {
@@ -219,7 +219,8 @@ test "ids are split from left to right" with scenarios {
   })
 }
 
-test "so are pairs joined, each as the one before has left the deck" with scenarios {
+test "pairs are joined from left to right, each in the deck that the one before has left"
+    with scenarios {
   with_guesses(() => {
     expect run_command("split 1 --deck deck.json").exit_code == 0
     result = run_command("join 3 4 1 3 --deck deck.json")
@@ -677,18 +678,18 @@ test "export prints the saved deck" with scenarios {
   })
 }
 
-test "whatever fails, the deck is the old one or the new one" with scenarios {
+test "whatever fails in an update, the deck is the old one or the new one" with scenarios {
   with_edited_notes(() => check_all_or_nothing(update_command))
 }
 
-test "so it is when a mark is cleared" with scenarios {
+test "whatever fails as a mark is cleared, the deck is the old one or the new one" with scenarios {
   with_edited_notes(() => {
     expect run_command(update_command).stdout.ends_with("; 1 to relearn\n")
     check_all_or_nothing("relearned 1 --deck deck.json")
   })
 }
 
-test "and when ids are corrected" with scenarios {
+test "whatever fails in a correction, the deck is the old one or the new one" with scenarios {
   correction = each("split 1 2", "join 3 4")
   with_guesses(() => check_all_or_nothing("{correction} --deck deck.json"))
 }
@@ -717,7 +718,10 @@ table Rival  | arguments: Str {
   split_one  | "split 2 --deck deck.json"
 }
 
-test "so do a correction and another command" (first: Rival, second: Rival) with scenarios {
+test "a correction and another command at once act as if one ran after the other" (
+  first: Rival,
+  second: Rival,
+) with scenarios {
   set_time_limit(120s)
   with_guesses(() => check_concurrent(first.arguments, second.arguments))
 }

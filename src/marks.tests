@@ -64,7 +64,7 @@ test "a comment is no part of a card" {
   expect cards("<!-- a :: b -->").is_empty()
 }
 
-test "nor is a comment in a hidden phrase" {
+test "a comment in a hidden phrase is no part of it" {
   expect cards(`{{ATP <!-- check this -->}} is fuel`) == ["[...] is fuel = ATP"]
   expect cards(`{{ATP <!-- was {{ADP}} -->}} is fuel`) == ["[...] is fuel = ATP"]
   expect mistakes(`a {{<!-- to do -->}}`) == [:empty_phrase]

@@ -41,7 +41,7 @@ test "a note from Windows reads the same" {
   expect sketch("\u{feff}# A\r\nb\r\n") == ["1 A", "2 A/b"]
 }
 
-test "so does one whose lines end in a space, or in CR alone" {
+test "a note reads the same if its lines end in a space, or in CR alone" {
   expect sketch("--- \ntitle: x\n---\na") == ["4 a"]
   expect sketch("# A\rb\r\rc") == ["1 A", "2 A/b", "4 A/c"]
 }

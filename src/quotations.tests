@@ -20,7 +20,7 @@ test "a quotation that begins an item goes on only within that item" {
   expect sketch("- a\n  > b") == ["1 a", "2 a/b"]
 }
 
-test "and only if it begins with prose" {
+test "a quotation that begins an item only goes on if it begins with prose" {
   start = each(">", "> [!note] Title", "> # Title", "> ***")
   expect sketch("- {start}\n  > a") == ["1 {start}", "2 {start}/a"]
   expect sketch("- > 1. a\n  > 2. b") == ["1 > 1. a", "2 > 1. a/b"]

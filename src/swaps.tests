@@ -12,7 +12,7 @@ test "cards that trade answers keep their wording's identity, and are both relea
   ]) == ["1 b p=yes relearn", "2 a p=no relearn"]
 }
 
-test "so they are if their note is renamed at the same time, or their headings are" {
+test "cards that trade answers are both relearned if their note or their headings are renamed" {
   expect listing_after([
     cards_in("a", "# X\np :: yes\n# Y\np :: no"),
     cards_in("b", "# X\np :: no\n# Y\np :: yes"),
@@ -23,7 +23,7 @@ test "so they are if their note is renamed at the same time, or their headings a
   ]) == ["1 b p=yes relearn", "2 a p=no relearn"]
 }
 
-test "or if just one question is tidied, so that it has the other's spelling" {
+test "cards that trade answers are both relearned if one question is tidied into the other" {
   expect listing_after([
     cards_in("a", "p :: yes") + cards_in("b", "P? :: no"),
     cards_in("a", "P? :: no") + cards_in("b", "P? :: yes"),
@@ -48,7 +48,7 @@ test "a card isn't relearned for its neighbor's sake" {
     == ["1 a p=1", "2 a p=2 retired"]
 }
 
-test "it says why a card with the same answer is to be relearned" {
+test "the report says why a card with the same answer is to be relearned" {
   expect last_report([
     cards_in("a", "p :: yes") + cards_in("b", "p :: no"),
     cards_in("b", "p :: yes"),
@@ -105,7 +105,7 @@ test "answers that are swapped while their questions are tidied are both to be r
   ]
 }
 
-test "so are answers that are traded while a heading above both is renamed" {
+test "answers that are traded while a heading above both is renamed are both to be relearned" {
   earlier = cards_in_all([
     ("drugs.md", "# Drugs\n## Caffeine\nHalf-life? :: 2 hours\n## Nicotine\nHalf-life? :: 5 hours"),
     (

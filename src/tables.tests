@@ -42,7 +42,7 @@ test "a table may begin an item, and ends with it" {
     == ["1 a | b", "2 a | b/-|-", "3 a | b/c | d", "4 | e |"]
 }
 
-test "other lines with bars make no table" {
+test "lines with bars make no table without a header and a row of dashes below it" {
   expect sketch("a | b\nc | d") == ["1 a | b\nc | d"]
   expect sketch("a\n-|-\nc | d") == ["1 a\n-|-\nc | d"]
   expect sketch("a | b\n: | :\nc | d") == ["1 a | b\n: | :\nc | d"]

@@ -21,7 +21,7 @@ test "code in a quote ends with the quote" {
   expect sketch("> ```\n> no\n\na\n\n```\nno\n```\nb") == ["4 a", "9 b"]
 }
 
-test "code in such a quotation ends with it" {
+test "code in a quotation that begins an item ends with that quotation" {
   expect sketch("- > ```\n  > no\n{each("-", ">")} a") == ["1 ", "3 a"]
   expect sketch("- > ```\n  > no\n  > ```\n  > a") == ["1 ", "4 /a"]
   expect sketch("- [ ] ```\n      no\n      ```\n- a") == ["1 ", "4 a"]
