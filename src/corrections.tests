@@ -1,4 +1,4 @@
-import ./samples { cards_in, deck_after, listing }
+import ./samples { Lines, cards_in, deck_after, listing, note_of }
 
 test "a split retires the id with its earlier card, and gives the card a new id with no mark" {
   var deck = deck_after([cards_in("a", "p :: 1"), cards_in("b", "p :: 2")])
@@ -150,18 +150,6 @@ test "if one of two copies is deleted after a correction, the older id stays" {
     == ["1 a q=2", "2 a q=2 retired", "3 a q=2 retired into 1"]
 }
 
-// With so few lines to choose from, the notes often have copies and rewordings.
-table Line   | text: Str {
-  heading    | "# H"
-  question   | "p :: 1"
-  new_answer | "p :: 2"
-  definition | "p ::: 1"
-  same_sides | "p ::: p"
-  phrases    | `The {{1}} comes before {{2}}.`
-  swapped    | `The {{2}} comes before {{1}}.`
-}
-
-type Lines = List<Line> where it.size <= 5
 type Pick = Int where 0 <= it < 8
 
 // A pick is an id that's likely to be usable. Each `_any` takes it for the id itself.
@@ -260,8 +248,7 @@ test "any history of updates and corrections agrees with a plain model of the id
   for action in history {
     match action {
       :update(a, b) => {
-        texts = [a, b].map(lines => lines.map(line => line.text).join("\n\n"))
-        found = cards_in("a", texts[0]) + cards_in("b", texts[1])
+        found = cards_in("a", note_of(a)) + cards_in("b", note_of(b))
         deck = deck.updated(found).deck
         model.follow_update(deck)
       }

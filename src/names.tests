@@ -1,6 +1,6 @@
 import ./deck { Deck }
 import ./report
-import ./samples { cards_in, listing }
+import ./samples { Lines, cards_in, listing, note_of }
 import ./writer { FrontMatter }
 
 test "a file's name loses its folders, its last extension and its underscores" {
@@ -47,18 +47,6 @@ test "only the first line that begins with the key is read" {
   expect name_of("x17.md", others + ["title: Sleep", "title: Naps"]) == "Sleep"
 }
 
-// With so few lines to choose from, the notes often have copies, moves and rewordings.
-table Line    | text: Str {
-  top_heading | "# Top"
-  subheading  | "## Sub"
-  question    | "p :: 1"
-  new_answer  | "p :: 2"
-  phrases     | `The {{1}} comes before {{2}}.`
-  swapped     | `The {{2}} comes before {{1}}.`
-}
-
-type Lines = List<Line> where it.size <= 5
-
 // If it has no lines, only the note's front matter changes.
 type Revision { front_matter: FrontMatter, lines: Lines? }
 
@@ -77,7 +65,7 @@ test "any history of the notes goes the same with changing titles as with none" 
   for revisions in history {
     var notes = List<Text>()
     for at, revision in revisions {
-      if revision.lines is some(lines) { bodies[at] = lines.map(line => line.text).join("\n\n") }
+      if revision.lines is some(lines) { bodies[at] = note_of(lines) }
       notes.push("{revision.front_matter.text}\n{bodies[at]}")
     }
 
@@ -86,7 +74,7 @@ test "any history of the notes goes the same with changing titles as with none" 
     for at, entry in titled.entries {
       place = entry.card.place
       expect place == plain.entries[at].card.place
-      if place.parents.has("Top") { expect entry.card.context == place.parents.join(" > ") }
+      if place.parents.has("H") { expect entry.card.context == place.parents.join(" > ") }
     }
   }
 }

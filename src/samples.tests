@@ -77,3 +77,19 @@ pub fn card_of(jotting: Jotting) -> Card {
     line: 1,
   }
 }
+
+// With so few lines to choose from, the notes often have copies, moves and rewordings.
+pub table Line | text: Str {
+  top_heading  | "# H"
+  subheading   | "## Sub"
+  question     | "p :: 1"
+  new_answer   | "p :: 2"
+  definition   | "p ::: 1"
+  same_sides   | "p ::: p"
+  phrases      | `The {{1}} comes before {{2}}.`
+  swapped      | `The {{2}} comes before {{1}}.`
+}
+
+pub type Lines = List<Line> where it.size <= 5
+
+pub fn note_of(lines: [Line]) -> Text { lines.map(line => line.text).join("\n\n") }
