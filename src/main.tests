@@ -1,7 +1,9 @@
 // These tests run update, relearned and export through the real main. There are more in commands/.
 import server/scenarios { CommandResult, read_file, run_command, write_file }
 import ./cards { Card }
-import ./commands/machine { cells, failure, update_command, with_edited_notes, with_notes }
+import ./commands/machine { cells, failure, first_version_deck, update_command }
+import ./commands/machine { with_edited_notes, with_notes }
+import ./samples { cards_in }
 import ./writer { Piece, Style }
 
 test "the first run makes a deck from the notes, and the second changes nothing" with scenarios {
@@ -67,16 +69,7 @@ test "a dry run prints what a real one does, and saves nothing" with scenarios {
 }
 
 test "a swap is marked by the first update of a deck that an earlier version saved" with scenarios {
-  saved = """
-    \{"cards": [
-      \{"id": 1, "retired": false, "relearn": false, "card": \{"kind": "hidden_phrase",
-        "context": "", "question": "Alpha is [...] and theta is 8-12 Hz.", "answer": "4-8 Hz",
-        "place": \{"file": "eeg.md", "parents": []}, "line": 1}},
-      \{"id": 2, "retired": false, "relearn": false, "card": \{"kind": "hidden_phrase",
-        "context": "", "question": "Alpha is 4-8 Hz and theta is [...].", "answer": "8-12 Hz",
-        "place": \{"file": "eeg.md", "parents": []}, "line": 1}}
-    ]}
-    """
+  saved = first_version_deck(cards_in("eeg.md", `Alpha is {{4-8 Hz}} and theta is {{8-12 Hz}}.`))
   with_notes(() => {
     write_file("deck.json", saved)
     write_file("notes/eeg.md", `Alpha is {{8-12 Hz}} and theta is {{4-8 Hz}}.`)

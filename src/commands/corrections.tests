@@ -1,7 +1,9 @@
 // These tests run join and split through the real main.
 import printf
 import server/scenarios { CommandResult, read_file, run_command, write_file }
-import ./machine { failure, output_of, update_command, with_guesses, with_notes }
+import ../samples { cards_in }
+import ./machine { failure, first_version_deck, output_of, update_command }
+import ./machine { with_guesses, with_no_files }
 
 test "ids are split from left to right" with scenarios {
   with_guesses(() => {
@@ -73,25 +75,12 @@ test "a correction needs its ids and a deck" with scenarios {
 
 // Its deck was saved before there were corrections.
 test "wrong guesses of both kinds are corrected, and stay so" with scenarios {
-  saved = """
-    \{"cards": [
-      \{"id": 1, "retired": false, "relearn": false, "card": \{"kind": "question",
-        "context": "Drugs", "question": "Half-life of caffeine?", "answer": "5 hours",
-        "place": \{"file": "drugs.md", "parents": ["Drugs"]}, "line": 2}},
-      \{"id": 2, "retired": false, "relearn": false, "card": \{"kind": "question",
-        "context": "Drugs", "question": "Which drug blocks NMDA receptors?", "answer": "Ketamine",
-        "place": \{"file": "drugs.md", "parents": ["Drugs"]}, "line": 3}},
-      \{"id": 3, "retired": false, "relearn": false, "card": \{"kind": "question",
-        "context": "Methods", "question": "Sample size?", "answer": "24",
-        "place": \{"file": "methods.md", "parents": ["Methods"]}, "line": 2}},
-      \{"id": 4, "retired": false, "relearn": false, "card": \{"kind": "hidden_phrase",
-        "context": "Methods", "question": "Power is [...].", "answer": "1 - beta",
-        "place": \{"file": "methods.md", "parents": ["Methods"]}, "line": 3}}
-    ]}
-    """
-  with_notes(() => {
+  drugs = "# Drugs\n- Half-life of caffeine? :: 5 hours\n"
+    + "- Which drug blocks NMDA receptors? :: Ketamine"
+  methods = "# Methods\n- Sample size? :: 24\n- Power is \{\{1 - beta}}."
+  saved = first_version_deck(cards_in("drugs.md", drugs) + cards_in("methods.md", methods))
+  with_no_files(() => {
     write_file("deck.json", saved)
-    write_file("notes/cells.md", "")
     write_file(
       "notes/drugs.md",
       """

@@ -1,9 +1,12 @@
 // Helpers for the tests that run the real main on a simulated machine.
 import server/scenarios { CommandResult, run_command, write_file }
+import ../cards { Card }
 import ../main
 
 pub const cells = "# Cells\n\nWhat makes ATP? :: Mitochondria\n\nosmosis ::: diffusion of water\n"
 pub const update_command = "update notes --deck deck.json"
+
+pub fn with_no_files(scene: fn()) { scenarios.run(main.main, autostart: false, scene: scene) }
 
 pub fn with_notes(scene: fn()) {
   files = [
@@ -44,4 +47,22 @@ pub fn output_of(command: Str) -> Text {
   result = run_command("{command} --deck deck.json")
   expect result.exit_code == 0 and result.stderr == ""
   result.stdout
+}
+
+// Writes a deck by hand as the first version saved it, with no corrections and with no note's name
+// in a context. The ids count up from 1. No text in the cards may need escaping.
+pub fn first_version_deck(cards: [Card], retired: [Int] = [], marked: [Int] = []) -> Text {
+  var entries = List<Text>()
+  for at, card in cards {
+    id = at + 1
+    parents = card.place.parents.map(title => "\"{title}\"").join(", ")
+    entries.push("""
+      \{"id": {id}, "retired": {retired.has(id)}, "relearn": {marked.has(id)}, "card": \{
+        "kind": "{card.kind.name}", "context": "{card.place.parents.join(" > ")}",
+        "question": "{card.question}", "answer": "{card.answer}",
+        "place": \{"file": "{card.place.file}", "parents": [{parents}]}, "line": {card.line}}}
+      """)
+  }
+
+  "\{\"cards\": [{entries.join(",\n")}]}"
 }

@@ -1,10 +1,11 @@
 // These tests read notes through the real main, and look at the cards and the warnings.
 import server/scenarios { CommandResult, run_command, write_file }
+import ../samples { cards_in }
 import ../writer { dollar_warning }
-import ./machine { output_of, update_command, with_notes }
+import ./machine { first_version_deck, output_of, update_command, with_no_files }
 
 test "a mistaken mark gets a warning, and the rest is still drawn" with scenarios {
-  with_notes(() => {
+  with_no_files(() => {
     write_file("notes/cells.md", "a ::\n\nb\u{1b}[2J :: c")
     result = run_command(update_command)
     expect result.stderr
@@ -15,7 +16,7 @@ test "a mistaken mark gets a warning, and the rest is still drawn" with scenario
 }
 
 test "a hidden phrase that's lost between dollar signs gets a warning" with scenarios {
-  with_notes(() => {
+  with_no_files(() => {
     lost = `- Paying $20 raised {{effort}} ($p < .05$).`
     kept = `- Paying \$5 raised {{speed}} ($p < .01$).`
     write_file("notes/cells.md", "{lost}\n{kept}\n")
@@ -28,7 +29,7 @@ test "a hidden phrase that's lost between dollar signs gets a warning" with scen
 }
 
 test "colons that are lost between dollar signs get a warning" with scenarios {
-  with_notes(() => {
+  with_no_files(() => {
     write_file("notes/cells.md", "Cost per scan in US$? :: 500$\n")
     expect run_command(update_command) == CommandResult {
       stdout: "0 cards: 0 new, 0 restored, 0 moved, 0 reworded, 0 retired; 0 to relearn\n",
@@ -38,7 +39,7 @@ test "colons that are lost between dollar signs get a warning" with scenarios {
 }
 
 test "cards get their notes' names, and a new title changes nothing else" with scenarios {
-  with_notes(() => {
+  with_no_files(() => {
     write_file(
       "notes/cells.md",
       "Who named the cell? :: Hooke\n\n# Organelles\nWhich one makes ATP? :: Mitochondria\n",
@@ -97,19 +98,10 @@ test "cards get their notes' names, and a new title changes nothing else" with s
 
 test "a deck from before there were names gets them, and only a real move is reported"
     with scenarios {
-  saved = """
-    \{"cards": [
-      \{"id": 1, "retired": false, "relearn": false, "card": \{"kind": "question",
-        "context": "Results", "question": "Effect size?", "answer": "d = 0.8",
-        "place": \{"file": "inbox.md", "parents": ["Results"]}, "line": 2}},
-      \{"id": 2, "retired": false, "relearn": false, "card": \{"kind": "hidden_phrase",
-        "context": "", "question": "Power is [...].", "answer": "1 - beta",
-        "place": \{"file": "stats.txt", "parents": []}, "line": 1}}
-    ]}
-    """
-  with_notes(() => {
+  inbox = cards_in("inbox.md", "## Results\nEffect size? :: d = 0.8")
+  saved = first_version_deck(inbox + cards_in("stats.txt", `Power is {{1 - beta}}.`))
+  with_no_files(() => {
     write_file("deck.json", saved)
-    write_file("notes/cells.md", "")
     write_file("notes/jones_2023.md", "## Results\nEffect size? :: d = 0.8\n")
     write_file("notes/stats.txt", "Power is \{\{1 - beta}}.\n")
     expect output_of("update notes") == """
@@ -131,8 +123,7 @@ test "a deck from before there were names gets them, and only a real move is rep
 
 test "tables, quotations and formulas are read whole, so just a real change is reported"
     with scenarios {
-  with_notes(() => {
-    write_file("notes/cells.md", "")
+  with_no_files(() => {
     write_file(
       "notes/bands.md",
       """
@@ -275,8 +266,7 @@ test "tables, quotations and formulas are read whole, so just a real change is r
 
 test "a name or a heading doesn't show an answer that differs only in its underscores"
     with scenarios {
-  with_notes(() => {
-    write_file("notes/cells.md", "")
+  with_no_files(() => {
     write_file("notes/Krebs_cycle.md", "Which cycle makes NADH? :: [[Krebs_cycle]]\n")
     write_file(
       "notes/energy.md",
