@@ -18,34 +18,35 @@ test "whatever fails in a correction, the deck is the old one or the new one" wi
   with_guesses(() => check_all_or_nothing("{correction} --deck deck.json"))
 }
 
-table Concurrent | arguments: Str {
-  update         | "update notes --deck deck.json"
-  update_part    | "update notes/lab --deck deck.json"
-  dry_run        | "update notes --deck deck.json --dry-run"
-  relearned      | "relearned 1 --deck deck.json"
-  export         | "export --deck deck.json"
+table Rival     | arguments: Str {
+  update        | "update notes"
+  update_part   | "update notes/lab"
+  dry_run       | "update notes --dry-run"
+  export        | "export"
+  relearned_one | "relearned 1"
+  relearned     | "relearned 1 2"
+  split_one     | "split 2"
+  split         | "split 1 2"
+  join          | "join 3 4"
+  join_other    | "join 3 1"
 }
 
-test "two commands at once act as if one ran after the other" (
-  first: Concurrent,
-  second: Concurrent,
-) with scenarios {
-  with_edited_notes(() => check_concurrent(first.arguments, second.arguments))
+fn check_every_pair(rivals: [Rival]) {
+  first = each(rivals)
+  second = each(rivals)
+  check_concurrent("{first.arguments} --deck deck.json", "{second.arguments} --deck deck.json")
 }
 
-table Rival  | arguments: Str {
-  update     | "update notes/lab --deck deck.json"
-  relearned  | "relearned 1 2 --deck deck.json"
-  split      | "split 1 2 --deck deck.json"
-  join       | "join 3 4 --deck deck.json"
-  join_other | "join 3 1 --deck deck.json"
-  split_one  | "split 2 --deck deck.json"
-}
-
-test "a correction and another command at once act as if one ran after the other" (
-  first: Rival,
-  second: Rival,
-) with scenarios {
+test "two commands at once act as if one ran after the other" with scenarios {
   set_time_limit(120s)
-  with_guesses(() => check_concurrent(first.arguments, second.arguments))
+  with_edited_notes(() => {
+    check_every_pair([:update, :update_part, :dry_run, :export, :relearned_one])
+  })
+}
+
+test "a correction and another command at once act as if one ran after the other" with scenarios {
+  set_time_limit(120s)
+  with_guesses(() => {
+    check_every_pair([:update_part, :relearned, :split_one, :split, :join, :join_other])
+  })
 }
