@@ -1,8 +1,8 @@
 // These tests run update, relearned and export through the real main. There are more in commands/.
 import server/scenarios { CommandResult, read_file, run_command, write_file }
 import ./cards { Card }
-import ./commands/machine { cells, failure, first_version_deck, update_command }
-import ./commands/machine { with_edited_notes, with_notes }
+import ./commands/machine { cells, failure, first_version_deck, output_of, update_command }
+import ./commands/machine { with_edited_notes, with_no_files, with_notes }
 import ./samples { cards_in }
 import ./writer { Piece, Style }
 
@@ -68,6 +68,95 @@ test "a dry run prints what a real one does, and saves nothing" with scenarios {
   })
 }
 
+test "a dry run lists rewordings and retirements, and the export still has the old cards"
+    with scenarios {
+  with_notes(() => {
+    write_file(
+      "notes/cells.md",
+      """
+        # Cells
+        - [x] osmosis ::: diffusion of water
+          - Needs energy? :: No <!-- check -->
+
+        \{\{A}} pairs with T, and T with \{\{A}}.
+
+        ```hs
+        fit :: Model
+        ```
+
+        A \{\{lost phrase
+
+        """,
+    )
+    stdout = """
+      new #1 cells.md:2: osmosis
+      new #2 cells.md:2: diffusion of water
+      new #3 cells.md:3: Needs energy?
+      new #4 cells.md:5: [...] pairs with T, and T with [...].
+      4 cards: 4 new, 0 restored, 0 moved, 0 reworded, 0 retired; 0 to relearn
+
+      """
+    stderr = "notecards: cells.md:11: \"\{\{\" is never closed, so it makes no card\n"
+    expect run_command(update_command) == CommandResult { stdout, stderr }
+
+    write_file(
+      "notes/cells.md",
+      "# Cells\n- [ ] osmosis ::: diffusion of a solvent\n  - Needs energy?\n    :: No\n",
+    )
+    expect output_of("update notes --dry-run") == """
+      reworded #1 cells.md:2: osmosis
+        old answer: diffusion of water
+        relearn: diffusion of a solvent
+      reworded #2 cells.md:2: diffusion of a solvent
+        old question: diffusion of water
+      retired #4 cells.md:5: [...] pairs with T, and T with [...].
+      3 cards: 0 new, 0 restored, 0 moved, 2 reworded, 1 retired; 1 to relearn
+
+      """
+
+    expect output_of("export") == """
+      id,context,question,answer,relearn,source
+      1,Cells,osmosis,diffusion of water,,cells.md:2
+      2,Cells,diffusion of water,osmosis,,cells.md:2
+      3,Cells > osmosis,Needs energy?,No,,cells.md:3
+      4,Cells,"[...] pairs with T, and T with [...].",A,,cells.md:5
+
+      """
+  })
+}
+
+test "a tidied question goes before a retired card, and copies follow their notes to a new folder"
+    with scenarios {
+  saved = cards_in("drugs.md", "Dose? :: 5 mg")
+    + cards_in("drugs.md", "dose :: 50 mg")
+    + cards_in("inbox/smith.md", "Design? :: RCT")
+    + cards_in("inbox/lee.md", "Design? :: RCT")
+  with_no_files(() => {
+    write_file("deck.json", first_version_deck(saved, retired: [1], marked: [3]))
+    write_file("notes/drugs.md", "Dose? :: 5 mg\n")
+    write_file("notes/done/lee.md", "Design? :: RCT\n")
+    write_file("notes/done/smith.md", "Design? :: RCT\n")
+    expect output_of("update notes") == """
+      reworded #2 drugs.md:1: Dose?
+        old question: dose
+        old answer: 50 mg
+        relearn: 5 mg
+      moved #3 done/smith.md:1: Design?
+        from: inbox/smith.md
+        to: done/smith.md
+      moved #4 done/lee.md:1: Design?
+        from: inbox/lee.md
+        to: done/lee.md
+      3 cards: 0 new, 0 restored, 2 moved, 1 reworded, 0 retired; 2 to relearn
+
+      """
+
+    expect run_command("relearned 2 9 --deck deck.json")
+      == failure("the deck has no card #9, so nothing was changed")
+    expect output_of("relearned 3") == "1 card left to relearn\n"
+  })
+}
+
 test "a swap is marked by the first update of a deck that an earlier version saved" with scenarios {
   saved = first_version_deck(cards_in("eeg.md", `Alpha is {{4-8 Hz}} and theta is {{8-12 Hz}}.`))
   with_notes(() => {
@@ -94,6 +183,18 @@ test "a file that isn't a deck is never overwritten" with scenarios {
     expect read_file("notes/fit.hs") == "fit :: Model"
     expect run_command("update notes --deck notes/deck.md")
       == failure("the deck would be read as a note, so give it a name such as deck.json")
+  })
+}
+
+test "a deck with an id cut from its middle is refused and left alone" with scenarios {
+  note = "Dose? :: 5 mg\nRoute? :: oral\n"
+  saved = first_version_deck(cards_in("drugs.md", note)).replace(`"id": 2`, `"id": 3`)
+  with_no_files(() => {
+    write_file("deck.json", saved)
+    write_file("notes/drugs.md", note)
+    result = run_command(update_command)
+    expect result.exit_code == 1 and result.stdout == ""
+    expect result.stderr.contains("the deck can't be read") and read_file("deck.json") == saved
   })
 }
 

@@ -264,6 +264,30 @@ test "tables, quotations and formulas are read whole, so just a real change is r
   })
 }
 
+test "a list item with a bar ends a table, unless its marker is a whole cell" with scenarios {
+  with_no_files(() => {
+    write_file(
+      "notes/doses.md",
+      """
+        Age | Dose
+        --- | ---
+        > 60 | \{\{2 mg}}
+        - | \{\{none}}
+        - See [[trial|the trial]] for
+          the \{\{half-life}}.
+
+        """,
+    )
+    expect output_of("update notes") == """
+      new #1 doses.md:3: > 60 | [...]
+      new #2 doses.md:4: - | [...]
+      new #3 doses.md:5: See [[trial|the trial]] for the [...].
+      3 cards: 3 new, 0 restored, 0 moved, 0 reworded, 0 retired; 0 to relearn
+
+      """
+  })
+}
+
 test "a name or a heading doesn't show an answer that differs only in its underscores"
     with scenarios {
   with_no_files(() => {
