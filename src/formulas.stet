@@ -6,7 +6,7 @@ import ./verbatim
 
 // If the line opens a formula, returns its further lines, less only the markers of the quotations
 // that it's in. A $$ only opens one if another closes it within the same paragraph or list item.
-pub fn opened_by(opener: Line, below: [Line]) -> List<Text>? {
+pub fn opened_by(opener: Line, below: [Line]) -> List<Str>? {
   if not has_unpaired_dollars(opener.text) { return none }
   margin = if is_item(opener) { opener.indent + 1 } else { opener.indent }
   quote_depth = opener.past_markers().line.quote_depth
@@ -18,7 +18,7 @@ pub fn opened_by(opener: Line, below: [Line]) -> List<Text>? {
       or (is_item(line) and line.indent < margin)
     if ends_block { return none }
     if has_unpaired_dollars(line.text) {
-      return below[..=at].map(inside => copy inside.within(quote_depth).text)
+      return below[..=at].map(inside => inside.within(quote_depth).text)
     }
   }
 

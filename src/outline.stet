@@ -138,6 +138,7 @@ fn stands_alone(line: Line) -> Bool {
 
 // Says whether the line is quoted more deeply than the open block, which it then ends.
 fn Reader.begins_quotation(self, line: Line) -> Bool {
+  if line.quote_depth == 0 { return false }
   open = @open else return false
   quoted_like = match open.kind {
     // Within an item, wrapped lines may repeat the quote markers that come before its words.
