@@ -40,9 +40,11 @@ Reading notes:
 - Math has balanced braces, and ends within its paragraph or item. Other dollar signs are plain text.
   Between two `$$`, a line loses only the markers of the quotations that the first `$$` is in. Between
   single dollar signs, a line that begins with `>` or a list marker is still Markdown, and ends the math.
+- Math between single dollar signs gets a warning just if it holds colons that would otherwise be a mark,
+  or begins with a digit and holds `{{`. That's so even of real math, such as `$x :: xs$`. It stays math.
 - Front matter runs from a `---` on a note's first line down to the next.
-- A line that begins and ends with a bar is a row even without a row of dashes. Code or a comment that
-  runs on ends a table.
+- A table is a line with a bar, a row of dashes and bars just below it, and the lines with a bar that
+  follow. Code or a comment that runs on ends it. A line with both outer bars is a row even on its own.
 - A row's bars and its other cells are part of its wording, and so is a `>` that isn't the marker of a
   quotation that its table is in. So padding a cell that had none is a change, and `| a :: b | c :: d |`
   makes one card.
@@ -53,16 +55,20 @@ Context:
 - The answer and its context are each compared both as they're written and as they're displayed, so a
   link's address can give the answer away. Math is displayed as its letters and symbols without their
   layout, so `$\alpha_1$` masks "α1", but `$\frac{1}{2}$` doesn't mask "½".
-- An underscore is also ignored, so `read_csv` masks "readcsv". It's between two words if there's a
-  letter or digit somewhere on each side of it, with no space between. It then counts as a space in
-  finding a core too, so `the_hippocampus` masks "Hippocampus", as `a_max` does "max".
-- In finding a core, a full stop may follow any citation, hashtag or remark, and `#1` is a hashtag.
-  Emphasis, backticks, double quotes and square brackets other than a citation's don't get in the way.
+- An underscore is ignored, and one between two words is also read as a space, in the answer, its core
+  and the context alike. So `read_csv` masks "readcsv" and "read csv", and `a_max` masks "max". It's between
+  two words if there's a letter or digit somewhere on each side of it, with no space between.
+- A core is found in the answer as written and as displayed. Each citation, hashtag or remark needs a space
+  before it, and may have a full stop after it, and `#1` is a hashtag. Emphasis, backticks, double quotes and
+  square brackets other than a citation's don't get in the way. If nothing is left, there's no core.
 - A parent that's a question or a definition lends only its left side.
-- A level-1 heading keeps the note's name from the cards below it even if it's empty or wholly masked. It
-  isn't under itself, so a card that's made from the heading gets the name.
-- A name keeps its colons, braces and comments as they're written, and a blank one, as of `_.md`, is left
-  out. A title's letter or digit may be of any script.
+- A level-1 heading (`#`, or underlined with `==`) keeps the note's name from the cards below it, even if
+  it's empty or wholly masked. It isn't under itself, so a card that's made from the heading gets the name.
+- A title is the rest of the first unindented `title:` line, less one pair of quotes. If there's none, or it
+  has no letter or digit of any script, the name is the file's, without its folders or its last extension,
+  and with a space for each underscore.
+- A name keeps its colons, braces and comments as they're written, and they make no cards and no warnings.
+  A blank one, as of `_.md`, is left out.
 - A card's context is worked out afresh by each update, and a change to it alone isn't reported.
 - The deck's `place` and the CSV's `source` aren't context, and aren't masked.
 
@@ -73,17 +79,19 @@ Identity:
   question in the same place; a question that's only tidied, in the same place; the same wording
   elsewhere; a retired card's exact wording; a question that no other card asks; and likeness, which
   has to be closer for a card that has moved, and closer again if it has moved far.
-- A question that's nothing but punctuation is compared as it's written, so it can't be only tidied.
+- In tidying a question, punctuation includes `*`, `_`, `#`, hyphens and backticks, but not accents, a
+  gap's `[...]`, or symbols such as `+`, `<`, `$` and `|`. One that's all punctuation is compared as written.
 - Copies of a card that stay in one place keep the order that they were written in, whatever their ids,
   and if some are deleted, the oldest ids stay. Copies that have moved are told apart by the end of their
   path, then by their parents, then by their file, and last by their order.
 
 Relearning:
 - Any change to an answer's wording calls for relearning, even to its case or its punctuation.
-- Where a moved card's question has lost another answer, nearest is the same place, where a tidied
-  question counts as the same one; then the same parents in another note, the more so the more of its
-  path's end is the same; then the same note. For a restored card, anywhere counts, and it hasn't kept
-  its place even if it comes back to the old one.
+- A card that has moved is marked if its question has just lost another answer nearer to its new place than
+  the card was. Nearest is the same place, where a tidied question counts as the same one; then the same
+  parents in another note, the more so the more of its path's end is the same; then the same note, the more
+  so the more innermost headings and items are the same. For a restored card, anywhere counts, and it
+  hasn't kept its place even if it comes back to the old one.
 - A glossary's entries have their hidden phrases numbered apart. A phrase that's swapped with another
   entry's is marked as a changed answer.
 - The report only says "it fills another blank now" of a new mark that has no other reason.

@@ -215,15 +215,11 @@ each other, as in a glossary, so a line with a hidden phrase is also read apart 
 The colons need space on both sides. Nothing in `` `code` ``, fenced code, `$math$`, `<!-- comments -->`
 or front matter is a mark, and nor is `\::` or `\{{`.
 
-**Each row of a table is read alone.** A table is a line with a bar, a row of dashes and bars just below
-it, and the lines with a bar that follow, with or without their outer bars. A heading or a list item
-ends it, unless its marker is a whole cell, as in `- | none`.
+**Each row of a table is read alone,** with or without its outer bars. A heading or a list item ends the
+table, unless its marker is a whole cell, as in `- | none`.
 
-**Write `\$` for a dollar sign,** since two of them may make math of what's between, as in
-`US$? :: 500$`. Math between single dollar signs gets a warning if it holds colons that would otherwise
-be a mark, or if it begins with a digit and holds `{{`. It stays math, and the run still succeeds. Real
-math such as `$x :: xs$` gets the warning too. Other math gets none, so the card in
-`US$? It's {{cheap}} at 5$` is lost without a word.
+**Write `\$` for a dollar sign,** since two of them may make math of what's between. A mark that's lost
+in this way usually gets a warning, but the one in `US$? It's {{cheap}} at 5$` doesn't.
 
 **Front matter can't begin with a blank line.** If deleting a title would leave one just below the first
 `---`, delete that too. Otherwise the rest is read as part of the note, and may become a heading that
@@ -231,23 +227,15 @@ moves the cards below it.
 
 ### Context
 
-A word of the context is masked if it shows the answer or its core, as "Hippocampus" does for
-`The hippocampus [@okeefe1971].` The masking sees through common Markdown and simple TeX, and through
-case, accents, quotes and hyphens. An underscore between two words also counts as a space, so `read_csv`
-masks "read csv", and "Krebs cycle" masks "Krebs_cycle".
+A word of the context is masked if it has the answer in it, or the answer's *core*. That's the answer
+without a first "the", "a" or "an", and without any `[@citations]`, `#hashtags` and `(remarks)` at its
+end. So `The hippocampus [@okeefe1971].` masks "Hippocampus", and "a cell" even masks "Excellent". The
+masking sees through common Markdown, simple TeX, case, accents, quotes, hyphens and underscores. Other
+near matches may still show, such as "Hippocampus" for "hippocampi".
 
-**An answer's core** is what's left of it, as written or as displayed, without a first word "the", "a"
-or "an", and without any run of `[@citations]`, `#hashtags` and `(remarks)` at its end, each after a
-space, with or without a final full stop. If nothing is left, as of `A (adenine)`, only the whole answer
-is masked. Other near matches may still show, such as "Hippocampus" for "hippocampi". A short answer or
-core masks every word that has it, so "a cell" masks "Excellent".
-
-**A note's name** begins the context of each card that's under no level-1 heading (`#`, or underlined
-with `==`). It's the rest of the first line in the front matter that begins with `title:`, with no
-indentation, less one pair of quotes around it. If there's none, or it has no letter or digit, the name
-is the file's, without its folders or its last extension, and with a space for each underscore. So the
-cards in papers/smith_2019.md get "smith 2019". A name is masked as a heading is, and its marks make no
-cards and no warnings. It's only context, so a new title moves no card and rewords none.
+If a card is under no level-1 heading, its context begins with its note's name, which is masked as a
+heading is. The name is the `title:` in the note's front matter, or else comes from its file, so the
+cards in papers/smith_2019.md get "smith 2019".
 
 ### Swaps that may go unmarked
 
@@ -258,20 +246,17 @@ around is marked too. A swap isn't marked if you add or remove a phrase in the s
 only moves a phrase's later repeat. Nor can a phrase that's just `[...]` be numbered reliably.
 
 **Swapped answers, with tidied questions.** A question is *tidied* if it changes only in case, spacing
-or punctuation. That includes `*`, `_`, `#`, hyphens and backticks, but not accents, a gap's `[...]`, or
-symbols such as `+`, `<`, `$` and `|`. If it stays in its place, it keeps its id as an unchanged one
-does, so two answers that you swap meanwhile are both marked. An id still follows a unique question and
-answer that turn up unchanged somewhere else, and the card that it leaves behind may come out as new. A
-swap may go unmarked if, in the same update, you:
+or punctuation. If it stays in its place, it keeps its id as an unchanged one does, so two answers that
+you swap meanwhile are both marked. An id still follows a unique question and answer that turn up
+unchanged somewhere else, and the card that it leaves behind may come out as new. A swap may go unmarked
+if, in the same update, you:
 - change the questions' words, accents or symbols
 - both tidy the questions and move them, which renaming their note or a heading above them does
 - tidy two questions in one place that differ only in case, spacing or punctuation, such as `C` and `C#`.
 
 **Traded answers, under a renamed heading.** If two cards with the same question trade answers, each id
-follows its answer. A card that has moved is marked if its question lost another answer nearer to its
-new place than the card was. Within a note, the more innermost headings and items two places share, the
-nearer they are. So both cards are marked even if you rename, add or remove a heading above both. A card
-may go unmarked if, in the same update, you:
+follows its answer. Both are marked, even if you rename, add or remove a heading above both. A card may
+go unmarked if, in the same update, you:
 - change the questions' words
 - rename the heading or item that tells the two apart, or one below that
 - rename, add or remove the heading that the card is directly under
